@@ -1,0 +1,16 @@
+# Notes
+
+## Open questions about the spec
+- **Is a checkerboard corner a "border argument"?** We say no. A border argument is one about the
+  order of the colors around the edge of the grid. Beginners' sheets explain checkerboards anyway.
+- **How large may a grid be?** The spec doesn't say. A sheet is one printed page, so a side is 5 to
+  20 cells, which leaves each cell large enough to pencil in.
+
+## Rules that must always hold
+1. In the answer, each clay is one piece, joined along the sides of cells.
+2. In the answer, no two-by-two block is all one clay.
+3. Exactly one coloring fits the dots, and it's the answer.
+4. A beginner never needs a border argument, unless the sheet explains it.
+5. I can finish a puzzle by the reasoning of its level, without guessing.
+6. The sheet shows the puzzle's dots and no more, and the key shows that puzzle's answer.
+7. The same seed and options give me the same puzzle again.
