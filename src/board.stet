@@ -1,0 +1,73 @@
+// A grid whose cells are dark, light or still empty.
+import ./grid { Cell, Grid }
+
+pub type Clay = dark | light
+
+pub table Clay.other(self) -> Clay {
+  :dark  => :light
+  :light => :dark
+}
+
+pub type Board = Grid<Clay?>
+
+// Is the cell on the board, and made of this clay?
+pub fn holds(board: Board, cell: Cell, clay: Clay) -> Bool {
+  board.shape.has(cell) and board.at(cell) == clay
+}
+
+// Is the cell on the board, and still empty?
+pub fn is_empty_cell(board: Board, cell: Cell) -> Bool {
+  board.shape.has(cell) and board.at(cell) is none
+}
+
+// Could a piece of this clay pass through the cell, either now or once it's filled?
+pub fn is_open_to(board: Board, cell: Cell, clay: Clay) -> Bool {
+  board.shape.has(cell) and board.at(cell) != clay.other()
+}
+
+// Is the block at this top left corner all one clay?
+pub fn is_solid(board: Board, corner: Cell) -> Bool {
+  is_block_of(board, corner, :dark, :dark) or is_block_of(board, corner, :light, :light)
+}
+
+// `falling` is the clay at the block's top left and bottom right, and `rising` is at the other two.
+fn is_block_of(board: Board, corner: Cell, falling: Clay, rising: Clay) -> Bool {
+  holds(board, corner, falling)
+    and holds(board, corner.moved(1, 1), falling)
+    and holds(board, corner.moved(1, 0), rising)
+    and holds(board, corner.moved(0, 1), rising)
+}
+
+// Marks the cells that the clay could reach from `start`, through its own cells and empty ones.
+pub fn reach(board: Board, start: Cell, clay: Clay) -> Grid<Bool> {
+  require is_open_to(board, start, clay)
+
+  var reached = Grid.filled(board.shape, false), waiting: List<Cell> = [start]
+  reached.set(start, true)
+  while waiting.pop() is some(cell) {
+    for next in cell.neighbors() {
+      if is_open_to(board, next, clay) and not reached.at(next) {
+        reached.set(next, true)
+        waiting.push(next)
+      }
+    }
+  }
+
+  reached
+}
+
+// Draws the board with # for dark, o for light and . for an empty cell.
+pub fn to_text(board: Board) -> Text {
+  var text = ""
+  for cell in board.shape.cells() {
+    text.add(match board.at(cell) {
+      some(:dark) => "#"
+      some(:light) => "o"
+      none => "."
+    })
+
+    if cell.x == board.shape.width - 1 { text.add("\n") }
+  }
+
+  text
+}

@@ -1,0 +1,48 @@
+// A rectangle of cells, with a value in each.
+
+// x counts from the left and y from the top. A cell may lie outside a grid.
+pub data Cell { x: Int, y: Int }
+
+pub fn Cell.moved(self, right: Int, down: Int) -> Cell { Cell { x: @x + right, y: @y + down } }
+
+// The cells that share a side with this one.
+pub fn Cell.neighbors(self) -> [Cell; 4] {
+  [@moved(0, -1), @moved(1, 0), @moved(0, 1), @moved(-1, 0)]
+}
+
+// The two-by-two block that has this cell at its top left, in clockwise order.
+pub fn Cell.block(self) -> [Cell; 4] { [self, @moved(1, 0), @moved(1, 1), @moved(0, 1)] }
+
+// The top left cells of the four blocks that this cell is in.
+pub fn Cell.block_corners(self) -> [Cell; 4] { @moved(-1, -1).block() }
+
+pub const max_side = 20
+
+pub type Side = Int where 2 <= it <= max_side
+pub data Shape { width: Side, height: Side }
+
+pub fn Shape.has(self, cell: Cell) -> Bool { 0 <= cell.x < @width and 0 <= cell.y < @height }
+
+// Every cell, in reading order.
+pub fn Shape.cells(self) -> List<Cell> {
+  List.filled_by(@width * @height, at => Cell { x: at % @width, y: at / @width })
+}
+
+pub type Grid<T> { pub readonly shape: Shape, values: List<T> }
+  claim @values.size == @shape.width * @shape.height
+
+pub fn Grid.filled<T: Copy>(shape: Shape, value: T) -> Grid<T> {
+  Grid { shape, values: List.filled(shape.width * shape.height, value) }
+}
+
+pub fn Grid.at<T: Copy>(self, cell: Cell) -> T {
+  require @shape.has(cell)
+
+  @values[cell.y * @shape.width + cell.x]
+}
+
+pub fn Grid.set<T: Copy>(edit self, cell: Cell, take value: T) {
+  require @shape.has(cell)
+
+  @values[cell.y * @shape.width + cell.x] = value
+}
