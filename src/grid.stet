@@ -28,6 +28,18 @@ pub fn Shape.cells(self) -> List<Cell> {
   List.filled_by(@width * @height, at => Cell { x: at % @width, y: at / @width })
 }
 
+// The cells around the edge, clockwise from the top left.
+pub fn Shape.border(self) -> List<Cell> {
+  right = @width - 1
+  bottom = @height - 1
+  var cells = List<Cell>()
+  for x in 0..right { cells.push(Cell { x, y: 0 }) }
+  for y in 0..bottom { cells.push(Cell { x: right, y }) }
+  for x in reverse 1..=right { cells.push(Cell { x, y: bottom }) }
+  for y in reverse 1..=bottom { cells.push(Cell { x: 0, y }) }
+  cells
+}
+
 pub type Grid<T> { pub readonly shape: Shape, values: List<T> }
   claim @values.size == @shape.width * @shape.height
 

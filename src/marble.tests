@@ -1,0 +1,53 @@
+import arrays
+import ./board { to_text }
+
+type SmallSide = Int where 2 <= it <= 8
+
+test "a wound coloring follows the rules, and each clay has a share of the border" (
+  width: SmallSide,
+  height: SmallSide,
+  seed: u32,
+) {
+  var rng = random.new(seed)
+  coloring = wind(Shape { width, height }, edit rng)
+  expect follows_rules(coloring)
+  border = coloring.shape.border()
+  dark_count = border.count(cell => holds(coloring, cell, :dark))
+  expect border.size <= 4 * dark_count <= 3 * border.size
+}
+
+fn wound(side: SmallSide, seed: Int) -> Board {
+  var rng = random.new(seed)
+  wind(Shape { width: side, height: side }, edit rng)
+}
+
+test "different seeds wind different colorings" {
+  expect Set.of(List.filled_by(20, seed => to_text(wound(7, seed)))).size == 20
+}
+
+// In a comb, every cell is like both of its neighbors along the tooth. The rules themselves favor
+// straight runs just inside the border, so this looks further in.
+test "the clays wind, and the straight teeth of the combs are gone" {
+  var straight_count = 0
+  for seed in 0..10 {
+    coloring = wound(8, seed)
+    for cell in coloring.shape.cells().filter(each => 2 <= each.x < 6 and 2 <= each.y < 6) {
+      [above, right, below, left] = arrays.map(cell.neighbors(), next => coloring.at(next))
+      if above == below and left == right and above != left { straight_count += 1 }
+    }
+  }
+
+  expect straight_count < 80  // This is half of the cells that were looked at.
+}
+
+test "the clays meet all along the border, and not just at the corners as the combs do" {
+  var meetings = Set<Int>()
+  for seed in 0..150 {  // Meetings two cells from a corner are rare.
+    coloring = wound(7, seed)
+    for x in 1..7 {
+      if coloring.at(Cell { x, y: 0 }) != coloring.at(Cell { x: x - 1, y: 0 }) { meetings.add(x) }
+    }
+  }
+
+  expect meetings.size == 6
+}
