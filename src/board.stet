@@ -30,6 +30,11 @@ pub fn is_solid(board: Board, corner: Cell) -> Bool {
   is_block_of(board, corner, :dark, :dark) or is_block_of(board, corner, :light, :light)
 }
 
+// Does the block at this top left corner have dark on one diagonal and light on the other?
+pub fn is_checkerboard(board: Board, corner: Cell) -> Bool {
+  is_block_of(board, corner, :dark, :light) or is_block_of(board, corner, :light, :dark)
+}
+
 // `falling` is the clay at the block's top left and bottom right, and `rising` is at the other two.
 fn is_block_of(board: Board, corner: Cell, falling: Clay, rising: Clay) -> Bool {
   holds(board, corner, falling)

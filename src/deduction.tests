@@ -1,0 +1,39 @@
+import ./helpers { board_of }
+
+fn at(x: Int, y: Int) -> Cell { Cell { x, y } }
+
+fn is_believed(picture: Str, cell: Cell, clay: Clay, clash: Clash) -> Bool {
+  replay(board_of(picture), [Deduction { cell, clay, clash }]) is not none
+}
+
+test "the fourth cell of a block is the other clay" {
+  expect is_believed("##. #..", at(1, 1), :light, :solid_block(at(0, 0)))
+  expect not is_believed("##. #..", at(1, 1), :dark, :solid_block(at(0, 0)))
+  expect not is_believed("#.. #..", at(1, 1), :light, :solid_block(at(0, 0)))
+}
+
+test "a cell can't complete a checkerboard" {
+  expect is_believed("#o. o..", at(1, 1), :light, :checkerboard(at(0, 0)))
+  expect not is_believed("#o. o..", at(1, 1), :dark, :checkerboard(at(0, 0)))
+}
+
+test "a piece takes its only way out, but only if it has somewhere to go" {
+  expect is_believed("#.. o.. ..#", at(1, 0), :dark, :cut_off(at(0, 0), at(2, 2)))
+  expect not is_believed("#.. ... ..#", at(1, 0), :dark, :cut_off(at(0, 0), at(2, 2)))
+  expect not is_believed("#.. o.. ...", at(1, 0), :dark, :cut_off(at(0, 0), at(2, 2)))
+  expect not is_believed("#.. o.. ..o", at(1, 0), :dark, :cut_off(at(0, 0), at(2, 2)))
+}
+
+test "a deduction about a filled cell, or about cells off the board, isn't believed" {
+  expect not is_believed("##. #o.", at(1, 1), :light, :solid_block(at(0, 0)))
+  expect not is_believed("##. #..", at(3, 1), :light, :solid_block(at(0, 0)))
+  expect not is_believed("##. #..", at(1, 1), :light, :solid_block(at(Int.max_value(), 0)))
+  expect not is_believed("##. #..", at(1, 1), :light, :cut_off(at(0, 0), at(-1, 0)))
+}
+
+test "a deduction may rest on those before it, but not on those after it" {
+  first = Deduction { cell: at(1, 1), clay: :light, clash: :solid_block(at(0, 0)) }
+  second = Deduction { cell: at(2, 1), clay: :light, clash: :checkerboard(at(1, 0)) }
+  expect replay(board_of("##o #.."), [first, second]) == board_of("##o #oo")
+  expect replay(board_of("##o #.."), [second, first]) is none
+}
