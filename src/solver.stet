@@ -1,0 +1,69 @@
+// Solves a puzzle as a person would, by named techniques, and never by guessing.
+import ./board { Board, holds, is_empty_cell }
+import ./deduction { Deduction }
+import ./escape
+import ./grid { Cell }
+
+pub type Technique =
+  | block         // Three cells of a block are alike, so the fourth differs.
+  | checkerboard  // The fourth cell of a block can't complete a checkerboard.
+  | last_exit     // A piece has one empty neighbor, and has to grow into it.
+
+// Returns deductions that fill the board, or none if the techniques don't get that far. It always
+// uses the first technique that finds something, so list the easiest first.
+pub fn solve(dots: Board, techniques: [Technique]) -> List<Deduction>? {
+  var filled = dots, made = List<Deduction>()
+  empty_count = dots.shape.cells().count(cell => is_empty_cell(dots, cell))
+  while made.size < empty_count {
+    for found in try find_easiest(filled, techniques) {
+      // There may be several reasons for one cell.
+      if not is_empty_cell(filled, found.cell) { continue }
+      filled.set(found.cell, found.clay)
+      made.push(found)
+    }
+  }
+
+  made
+}
+
+fn find_easiest(filled: Board, techniques: [Technique]) -> List<Deduction>? {
+  for technique in techniques {
+    found = find(filled, technique)
+    if not found.is_empty() { return found }
+  }
+
+  none
+}
+
+// Every deduction that the technique makes from the board as it stands.
+fn find(filled: Board, technique: Technique) -> List<Deduction> {
+  match technique {
+    :block => find_in_blocks(filled).filter(found => found.clash is :solid_block(_))
+    :checkerboard => find_in_blocks(filled).filter(found => found.clash is :checkerboard(_))
+    :last_exit => escape.find_last_exits(filled)
+  }
+}
+
+// Looks at each block that has just one empty cell.
+fn find_in_blocks(filled: Board) -> List<Deduction> {
+  var found = List<Deduction>()
+  for y in 0..filled.shape.height - 1 {
+    for x in 0..filled.shape.width - 1 {
+      corner = Cell { x, y }
+      cells = corner.block()
+      gap = cells.find_where(cell => filled.at(cell) is none) else continue
+      clay = filled.at(cells[(gap + 2) % 4]) else continue
+      beside = filled.at(cells[(gap + 1) % 4]) else continue
+      if not holds(filled, cells[(gap + 3) % 4], beside) { continue }
+
+      // Either way, the gap differs from the cell that's diagonally across from it.
+      found.push(Deduction {
+        cell: cells[gap],
+        clay: clay.other(),
+        clash: if beside == clay { :solid_block(corner) } else { :checkerboard(corner) },
+      })
+    }
+  }
+
+  found
+}

@@ -1,0 +1,56 @@
+import random
+import ./board { to_text }
+import ./deduction { replay }
+import ./grid { Shape }
+import ./helpers { board_of }
+import ./marble
+import ./model { colorings_that_fit }
+
+// The picture, with all that the technique finds in one look filled in.
+fn after(technique: Technique, picture: Str) -> Text {
+  var filled = board_of(picture)
+  for found in find(board_of(picture), technique) {
+    if replay(board_of(picture), [found]) is none { panic("the check refused {found}") }
+    filled.set(found.cell, found.clay)
+  }
+
+  to_text(filled).lines().join(" ")
+}
+
+test after {
+  :block, "##. #.. .oo"             => "##. #o. .oo"
+  :block, "#o. o.. ..."             => "#o. o.. ..."
+  :checkerboard, "#o. o.. ..."      => "#o. oo. ..."
+  :checkerboard, "##. #.. ..."      => "##. #.. ..."
+  :last_exit, "#.. o.. ..#"         => "##. o.. ..#"
+  :last_exit, "#.. o.. ..."         => "#.. o.. ..."
+  :last_exit, "##o. #... o... ...#" => "##o. ##.. o... ...#"  // Two cells of the piece share its one exit.
+}
+
+test "the solver gives up where its techniques end" {
+  expect solve(board_of("##o #.."), [:block]) is none
+  expect solve(board_of("##o #.."), [:block, :checkerboard])?.size == 2
+  expect solve(board_of("... ... ..."), Technique.all) is none
+}
+
+type SmallSide = Int where 2 <= it <= 5
+
+test "whatever a technique finds is true of every coloring that fits" (
+  width: SmallSide,
+  height: SmallSide,
+  seed: u32,
+) {
+  var rng = random.new(seed)
+  var dots = marble.wind(Shape { width, height }, edit rng)
+  for cell in dots.shape.cells() {
+    if rng.chance(0.6) { dots.set(cell, none) }
+  }
+
+  colorings = colorings_that_fit(to_text(dots)).map(text => board_of(text))
+  for technique in Technique.all {
+    for found in find(dots, technique) {
+      expect replay(dots, [found]) is not none
+      expect colorings.all(coloring => holds(coloring, found.cell, found.clay))
+    }
+  }
+}
