@@ -1,13 +1,15 @@
 // Deductions, and the check that decides whether to believe them. The solver only proposes
 // deductions, so a mistake there can't give a puzzle a second answer.
 import ./board { Board, Clay, holds, is_checkerboard, is_empty_cell, is_open_to, is_solid, reach }
-import ./grid { Cell }
+import ./grid { Cell, Shape }
 
 // Something on a board that no answer can contain.
 pub type Clash =
   | solid_block(corner: Cell)
   | checkerboard(corner: Cell)
   | cut_off(from: Cell, to: Cell)  // These two cells of one clay can no longer be joined.
+  // The clays take turns at these four cells around the border, so their routes would cross.
+  | crossing(first: Cell, second: Cell, third: Cell, fourth: Cell)
 
 // The cell has to be this clay, because the other one would make the clash.
 pub data Deduction { cell: Cell, clay: Clay, clash: Clash }
@@ -17,7 +19,35 @@ fn has_clash(board: Board, clash: Clash) -> Bool {
     :solid_block(corner) => board.shape.has(corner) and is_solid(board, corner)
     :checkerboard(corner) => board.shape.has(corner) and is_checkerboard(board, corner)
     :cut_off(from, to) => is_cut_off(board, from, to, :dark) or is_cut_off(board, from, to, :light)
+    :crossing(first, second, third, fourth) => is_crossing(
+      board,
+      [first, second, third, fourth],
+      :dark,
+    ) or is_crossing(board, [first, second, third, fourth], :light)
   }
+}
+
+// Are the cells on the border, in clockwise order, with `clay` at just the first and the third?
+fn is_crossing(board: Board, cells: [Cell; 4], clay: Clay) -> Bool {
+  [first, second, third, fourth] = cells
+  shape = board.shape
+  cells.all(cell => shape.is_on_border(cell))
+    and is_clockwise(shape, first, second, third)
+    and is_clockwise(shape, third, fourth, first)
+    and holds(board, first, clay)
+    and holds(board, second, clay.other())
+    and holds(board, third, clay)
+    and holds(board, fourth, clay.other())
+}
+
+// Going clockwise around the border from `from`, do we pass `between` before we get to `to`?
+fn is_clockwise(shape: Shape, from: Cell, between: Cell, to: Cell) -> Bool {
+  require shape.is_on_border(from), shape.is_on_border(between), shape.is_on_border(to)
+
+  a = shape.place_on_border(from)
+  b = shape.place_on_border(between)
+  c = shape.place_on_border(to)
+  a < b < c or b < c < a or c < a < b
 }
 
 fn is_cut_off(board: Board, from: Cell, to: Cell, clay: Clay) -> Bool {

@@ -24,6 +24,18 @@ test "a piece takes its only way out, but only if it has somewhere to go" {
   expect not is_believed("#.. o.. ..o", at(1, 0), :dark, :cut_off(at(0, 0), at(2, 2)))
 }
 
+test "the clays can't take turns around the border" {
+  (left, top, right, bottom) = (at(0, 1), at(1, 0), at(2, 1), at(1, 2))
+  expect is_believed("... #.# .o.", top, :dark, :crossing(left, top, right, bottom))
+  expect is_believed("... #.# .o.", top, :dark, :crossing(top, right, bottom, left))
+  expect not is_believed("... #.# .#.", top, :dark, :crossing(left, top, right, bottom))
+
+  // These cells aren't in order, are used twice, or aren't on the border.
+  expect not is_believed("... #.o .#.", top, :dark, :crossing(left, top, bottom, right))
+  expect not is_believed("... #.# ...", top, :dark, :crossing(left, top, right, top))
+  expect not is_believed("... #o# ...", top, :dark, :crossing(left, top, right, at(1, 1)))
+}
+
 test "a deduction about a filled cell, or about cells off the board, isn't believed" {
   expect not is_believed("##. #o.", at(1, 1), :light, :solid_block(at(0, 0)))
   expect not is_believed("##. #..", at(3, 1), :light, :solid_block(at(0, 0)))

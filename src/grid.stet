@@ -40,6 +40,18 @@ pub fn Shape.border(self) -> List<Cell> {
   cells
 }
 
+pub fn Shape.is_on_border(self, cell: Cell) -> Bool {
+  @has(cell) and (cell.x == 0 or cell.y == 0 or cell.x == @width - 1 or cell.y == @height - 1)
+}
+
+// Where a cell comes in `border`.
+pub fn Shape.place_on_border(self, cell: Cell) -> Int {
+  require @is_on_border(cell)
+
+  if cell.y == 0 or cell.x == @width - 1 { return cell.x + cell.y }
+  2 * (@width + @height - 2) - cell.x - cell.y
+}
+
 pub type Grid<T> { pub readonly shape: Shape, values: List<T> }
   claim @values.size == @shape.width * @shape.height
 

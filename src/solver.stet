@@ -1,6 +1,6 @@
 // Solves a puzzle as a person would, by named techniques, and never by guessing.
-import ./board { Board, holds, is_empty_cell }
-import ./deduction { Deduction }
+import ./board { Board, Clay, holds, is_empty_cell }
+import ./deduction { Clash, Deduction }
 import ./escape
 import ./grid { Cell }
 
@@ -8,6 +8,7 @@ pub type Technique =
   | block         // Three cells of a block are alike, so the fourth differs.
   | checkerboard  // The fourth cell of a block can't complete a checkerboard.
   | last_exit     // A piece has one empty neighbor, and has to grow into it.
+  | border        // Each clay takes one unbroken stretch of the border, if any.
 
 // Returns deductions that fill the board, or none if the techniques don't get that far. It always
 // uses the first technique that finds something, so list the easiest first.
@@ -41,6 +42,7 @@ fn find(filled: Board, technique: Technique) -> List<Deduction> {
     :block => find_in_blocks(filled).filter(found => found.clash is :solid_block(_))
     :checkerboard => find_in_blocks(filled).filter(found => found.clash is :checkerboard(_))
     :last_exit => escape.find_last_exits(filled)
+    :border => find_on_border(filled)
   }
 }
 
@@ -62,6 +64,25 @@ fn find_in_blocks(filled: Board) -> List<Deduction> {
         clay: clay.other(),
         clash: if beside == clay { :solid_block(corner) } else { :checkerboard(corner) },
       })
+    }
+  }
+
+  found
+}
+
+// If both clays are on the border, a gap between two cells of one clay is that clay too.
+fn find_on_border(filled: Board) -> List<Deduction> {
+  var found = List<Deduction>()
+  border = filled.shape.border()
+  for clay in Clay.all {
+    at = border.find_where(cell => holds(filled, cell, clay.other())) else continue
+    around = border[at..] + border[..at]
+    first = around.find_where(cell => holds(filled, cell, clay)) else continue
+    last = around.find_last_where(cell => holds(filled, cell, clay)) else continue
+    for cell in around[first..last] {
+      if not is_empty_cell(filled, cell) { continue }
+      clash: Clash = :crossing(around[first], cell, around[last], border[at])
+      found.push(Deduction { cell, clay, clash })
     }
   }
 

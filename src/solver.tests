@@ -25,6 +25,9 @@ test after {
   :last_exit, "#.. o.. ..#"         => "##. o.. ..#"
   :last_exit, "#.. o.. ..."         => "#.. o.. ..."
   :last_exit, "##o. #... o... ...#" => "##o. ##.. o... ...#"  // Two cells of the piece share its one exit.
+  :border, "..#. #... .... .o.."    => "###. #... .... .o.."
+  :border, "..#. #... .o.. ...."    => "..#. #... .o.. ...."
+  :border, "o... .... #... #..o"    => "oooo ...o #..o #..o"
 }
 
 test "the solver gives up where its techniques end" {
