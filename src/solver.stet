@@ -9,6 +9,8 @@ pub type Technique =
   | checkerboard  // The fourth cell of a block can't complete a checkerboard.
   | last_exit     // A piece has one empty neighbor, and has to grow into it.
   | border        // Each clay takes one unbroken stretch of the border, if any.
+  | pocket        // One clay can't reach a cell, so it's the other.
+  | bottleneck    // Every route between two pieces of a clay goes through one cell.
 
 // Returns deductions that fill the board, or none if the techniques don't get that far. It always
 // uses the first technique that finds something, so list the easiest first.
@@ -43,6 +45,8 @@ fn find(filled: Board, technique: Technique) -> List<Deduction> {
     :checkerboard => find_in_blocks(filled).filter(found => found.clash is :checkerboard(_))
     :last_exit => escape.find_last_exits(filled)
     :border => find_on_border(filled)
+    :pocket => escape.find_pockets(filled)
+    :bottleneck => escape.find_bottlenecks(filled)
   }
 }
 

@@ -1,5 +1,5 @@
 import random
-import ./board { to_text }
+import ./board { reach, to_text }
 import ./deduction { replay }
 import ./grid { Shape }
 import ./helpers { board_of }
@@ -28,6 +28,10 @@ test after {
   :border, "..#. #... .... .o.."    => "###. #... .... .o.."
   :border, "..#. #... .o.. ...."    => "..#. #... .o.. ...."
   :border, "o... .... #... #..o"    => "oooo ...o #..o #..o"
+  :pocket, ".#. #.. ..o"            => "##. #.. ..o"
+  :pocket, ".#. #.. ..."            => ".#. #.. ..."
+  :bottleneck, "#.o.. ..... ..o.#"  => "#.o.. .###. ..o.#"
+  :bottleneck, "#.o.. ..... ..o.."  => "#.o.. ..... ..o.."
 }
 
 test "the solver gives up where its techniques end" {
@@ -38,22 +42,46 @@ test "the solver gives up where its techniques end" {
 
 type SmallSide = Int where 2 <= it <= 5
 
+// A wound coloring, with most of its cells erased at random.
+fn some_dots(shape: Shape, seed: u32) -> Board {
+  var rng = random.new(seed)
+  var dots = marble.wind(shape, edit rng)
+  for cell in shape.cells() {
+    if rng.chance(0.6) { dots.set(cell, none) }
+  }
+
+  dots
+}
+
 test "whatever a technique finds is true of every coloring that fits" (
   width: SmallSide,
   height: SmallSide,
   seed: u32,
 ) {
-  var rng = random.new(seed)
-  var dots = marble.wind(Shape { width, height }, edit rng)
-  for cell in dots.shape.cells() {
-    if rng.chance(0.6) { dots.set(cell, none) }
-  }
-
+  dots = some_dots(Shape { width, height }, seed)
   colorings = colorings_that_fit(to_text(dots)).map(text => board_of(text))
   for technique in Technique.all {
     for found in find(dots, technique) {
       expect replay(dots, [found]) is not none
       expect colorings.all(coloring => holds(coloring, found.cell, found.clay))
+    }
+  }
+}
+
+test "the search for bottlenecks finds each cell whose loss would split a clay" (
+  width: SmallSide,
+  height: SmallSide,
+  seed: u32,
+) {
+  dots = some_dots(Shape { width, height }, seed)
+  found = find(dots, :bottleneck)
+  for cell in dots.shape.cells().filter(each => is_empty_cell(dots, each)) {
+    for clay in Clay.all {
+      var blocked = copy dots
+      blocked.set(cell, clay.other())
+      own = dots.shape.cells().filter(each => holds(dots, each, clay))
+      is_split = own.any(each => not reach(blocked, own[0], clay).at(each))
+      expect found.any(each => each.cell == cell and each.clay == clay) == is_split
     }
   }
 }
