@@ -14,6 +14,8 @@ pub type Clash =
 // The cell has to be this clay, because the other one would make the clash.
 pub data Deduction { cell: Cell, clay: Clay, clash: Clash }
 
+pub fn Deduction.uses_border(self) -> Bool { @clash is :crossing(_, _, _, _) }
+
 fn has_clash(board: Board, clash: Clash) -> Bool {
   match clash {
     :solid_block(corner) => board.shape.has(corner) and is_solid(board, corner)

@@ -1,0 +1,64 @@
+// Makes a puzzle, by erasing cells from a wound coloring for as long as the solver can restore
+// them.
+import random { Rng }
+import ./board { Board }
+import ./deduction { Deduction, replay }
+import ./marble
+import ./recipe { Recipe }
+import ./rules { follows_rules }
+import ./solver { Technique, solve }
+
+pub type Puzzle {
+  pub readonly recipe: Recipe,
+  pub readonly dots: Board,
+  pub readonly answer: Board,
+  pub readonly deductions: List<Deduction>,  // These lead from the dots to the answer.
+}
+
+// Every coloring that was tried gave too easy a puzzle, as happens if the grid is too small.
+pub type TooEasy {}
+
+pub TooEasy is Shown {
+  fn text(self) -> LogLine {
+    "found no puzzle of that level; try a larger size or another seed"
+  }
+}
+
+const max_attempts = 200
+
+pub fn make(recipe: Recipe) -> Puzzle {
+  var rng = random.new(recipe.seed)
+  for _ in 0..max_attempts {
+    answer = marble.wind(recipe.shape, edit rng)
+    dots = erase(answer, recipe.techniques(), edit rng)
+    if solve(dots, recipe.easier_techniques()) is not none { continue }
+
+    deductions = solve(dots, recipe.techniques()) else panic("each erasure left it solvable")
+    return checked(recipe, dots, answer, deductions) else panic("the puzzle failed its check")
+  }
+
+  fail TooEasy {}
+}
+
+// Tries each dot once, in a random order.
+fn erase(take dots: Board, techniques: [Technique], edit rng: Rng) -> Board {
+  var cells = dots.shape.cells()
+  rng.shuffle(edit cells)
+  for cell in cells {
+    dot = dots.at(cell)
+    dots.set(cell, none)
+    if solve(dots, techniques) is none { dots.set(cell, dot) }
+  }
+
+  dots
+}
+
+// This is the only place where a Puzzle is built, and it trusts neither the winding nor the solver.
+fn checked(recipe: Recipe, dots: Board, answer: Board, deductions: [Deduction]) -> Puzzle? {
+  if not follows_rules(answer) or replay(dots, deductions) != answer { return none }
+  if recipe.level == :beginner and not recipe.explains_border {
+    if deductions.any(each => each.uses_border()) { return none }
+  }
+
+  Puzzle { recipe, dots, answer, deductions }
+}

@@ -1,0 +1,77 @@
+import ./board { is_empty_cell, to_text }
+import ./grid { Cell, Shape }
+import ./helpers { board_of }
+import ./model { colorings_that_fit }
+import ./recipe { Level }
+
+type SmallSide = Int where 5 <= it <= 6
+
+// The model can't search a larger grid quickly.
+data SmallRecipe {
+  width: SmallSide,
+  height: SmallSide,
+  level: Level,
+  explains_border: Bool,
+  seed: u32,
+}
+
+fn SmallRecipe.made(self) -> Puzzle {
+  shape = Shape { width: @width, height: @height }
+  make(Recipe { shape, level: @level, explains_border: @explains_border, seed: @seed })
+}
+
+fn square(side: SmallSide, level: Level, explains_border: Bool, seed: u32) -> Puzzle {
+  SmallRecipe { width: side, height: side, level, explains_border, seed }.made()
+}
+
+test "exactly one coloring fits the dots, and it's the answer" (small: SmallRecipe) {
+  made = small.made()
+  expect made.dots.shape == Shape { width: small.width, height: small.height }
+  expect colorings_that_fit(to_text(made.dots)) == [to_text(made.answer)]
+}
+
+test "a beginner needs the border just when the sheet explains it" (seed: u32) {
+  basics: List<Technique> = [:block, :checkerboard, :last_exit]
+  expect solve(square(6, :beginner, false, seed).dots, basics) is not none
+
+  with_tip = square(6, :beginner, true, seed)
+  expect solve(with_tip.dots, basics) is none
+  expect solve(with_tip.dots, basics + [:border]) is not none
+}
+
+test "an intermediate puzzle is beyond any beginner" (explains_border: Bool, seed: u32) {
+  dots = square(6, :intermediate, explains_border, seed).dots
+  expect solve(dots, [:block, :checkerboard, :last_exit, :border]) is none
+  expect solve(dots, [:block, :checkerboard, :last_exit, :border, :pocket, :bottleneck]) is not none
+}
+
+test "an intermediate puzzle has no dot to spare" (seed: u32) {
+  made = square(6, :intermediate, false, seed)
+  for cell in made.dots.shape.cells().filter(each => not is_empty_cell(made.dots, each)) {
+    var fewer = copy made.dots
+    fewer.set(cell, none)
+    expect solve(fewer, made.recipe.techniques()) is none
+  }
+}
+
+test "a grid that's too small for its level is refused" {
+  shape = Shape { width: 2, height: 2 }
+  expect make(Recipe {
+    shape,
+    level: :intermediate,
+    explains_border: false,
+    seed: 1,
+  }) fails TooEasy {}
+}
+
+test "the check refuses a wrong answer, a gap in the reasoning and an unexplained border" {
+  made = square(6, :beginner, true, 1)
+  Puzzle { recipe, dots, answer, deductions } = made
+  expect checked(recipe, dots, answer, deductions) is not none
+  expect checked(recipe, dots, square(6, :beginner, true, 2).answer, deductions) is none
+  expect checked(recipe, dots, answer, deductions[..deductions.size - 1]) is none
+  expect checked(Recipe { ..recipe, explains_border: false }, dots, answer, deductions) is none
+
+  solid = board_of("## ##")
+  expect checked(Recipe { ..recipe, shape: solid.shape }, solid, solid, []) is none
+}

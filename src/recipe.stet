@@ -1,0 +1,34 @@
+// What the editor asks for, and the reasoning that it allows.
+import ./grid { Shape }
+import ./solver { Technique }
+
+pub table Level | title: Str {
+  beginner      | "Beginner"
+  intermediate  | "Intermediate"
+}
+
+// One recipe always makes the same puzzle.
+pub data Recipe { shape: Shape, level: Level, explains_border: Bool, seed: u32 }
+
+// The stages of learning the puzzle, each with the techniques that are new at it.
+const stages: List<List<Technique>> = [
+  [:block, :checkerboard, :last_exit],
+  [:border],
+  [:pocket, :bottleneck],
+]
+
+table stage_count(level: Level, explains_border: Bool) -> Int {
+  :beginner     | false => 1
+  :beginner     | true  => 2
+  :intermediate | _     => 3
+}
+
+// The techniques that the puzzle may need, easiest first.
+pub fn Recipe.techniques(self) -> List<Technique> {
+  stages[..stage_count(@level, @explains_border)].flat_map(stage => stage)
+}
+
+// The techniques of the stage before, which mustn't be enough.
+pub fn Recipe.easier_techniques(self) -> List<Technique> {
+  stages[..stage_count(@level, @explains_border) - 1].flat_map(stage => stage)
+}
