@@ -11,10 +11,13 @@ pub type Clash =
   // The clays take turns at these four cells around the border, so their routes would cross.
   | crossing(first: Cell, second: Cell, third: Cell, fourth: Cell)
 
-// The cell has to be this clay, because the other one would make the clash.
-pub data Deduction { cell: Cell, clay: Clay, clash: Clash }
+// The cell has to be this clay, because the other one would make the clash, either at once or by
+// way of the `consequences` that it forces.
+pub data Deduction { cell: Cell, clay: Clay, clash: Clash, consequences: List<Deduction> = [] }
 
-pub fn Deduction.uses_border(self) -> Bool { @clash is :crossing(_, _, _, _) }
+pub fn Deduction.uses_border(self) -> Bool {
+  @clash is :crossing(_, _, _, _) or @consequences.any(each => each.uses_border())
+}
 
 fn has_clash(board: Board, clash: Clash) -> Bool {
   match clash {
@@ -60,7 +63,8 @@ fn is_sound(board: Board, deduction: Deduction) -> Bool {
   if not is_empty_cell(board, deduction.cell) { return false }
   var trial = board
   trial.set(deduction.cell, deduction.clay.other())
-  has_clash(trial, deduction.clash)
+  outcome = replay(trial, deduction.consequences) else return false
+  has_clash(outcome, deduction.clash)
 }
 
 // Fills in the deductions, in order. Returns none if one of them doesn't follow.

@@ -49,3 +49,23 @@ test "a deduction may rest on those before it, but not on those after it" {
   expect replay(board_of("##o #.."), [first, second]) == board_of("##o #oo")
   expect replay(board_of("##o #.."), [second, first]) is none
 }
+
+test "a what-if is believed if each of its consequences follows, and they end in the clash" {
+  dots = board_of("#.o #..")
+  forced = Deduction { cell: at(1, 1), clay: :light, clash: :solid_block(at(0, 0)) }
+  wrong = Deduction { ..forced, clay: :dark }
+  what_if = Deduction { cell: at(1, 0), clay: :light, clash: :solid_block(at(0, 0)) }
+  expect replay(dots, [Deduction { ..what_if, consequences: [wrong] }]) is none
+  expect replay(dots, [Deduction { ..what_if, consequences: [forced] }]) is none
+
+  cornered = Deduction { ..what_if, clash: :checkerboard(at(1, 0)), consequences: [forced] }
+  expect replay(board_of("#.o #.#"), [cornered]) == board_of("#oo #.#")
+}
+
+test "a border argument inside a what-if counts as one" {
+  corner = at(0, 0)
+  plain = Deduction { cell: corner, clay: :dark, clash: :solid_block(corner) }
+  by_border = Deduction { ..plain, clash: :crossing(corner, corner, corner, corner) }
+  expect not Deduction { ..plain, consequences: [plain] }.uses_border()
+  expect Deduction { ..plain, consequences: [plain, by_border] }.uses_border()
+}

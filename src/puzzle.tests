@@ -45,6 +45,15 @@ test "an intermediate puzzle is beyond any beginner" (explains_border: Bool, see
   expect solve(dots, [:block, :checkerboard, :last_exit, :border, :pocket, :bottleneck]) is not none
 }
 
+test "an expert puzzle needs what-ifs, and none forces more than four cells" (seed: u32) {
+  made = square(6, :expert, false, seed)
+  expect solve(made.dots, Technique.all.filter(each => each != :what_if)) is none
+  for each in made.deductions {
+    expect each.consequences.size <= 4
+    expect each.consequences.all(forced => forced.consequences.is_empty())
+  }
+}
+
 test "an intermediate puzzle has no dot to spare" (seed: u32) {
   made = square(6, :intermediate, false, seed)
   for cell in made.dots.shape.cells().filter(each => not is_empty_cell(made.dots, each)) {
@@ -74,4 +83,10 @@ test "the check refuses a wrong answer, a gap in the reasoning and an unexplaine
 
   solid = board_of("## ##")
   expect checked(Recipe { ..recipe, shape: solid.shape }, solid, solid, []) is none
+}
+
+// The check once refused this puzzle.
+test "one what-if may fill a cell that another's consequences name" {
+  made = square(5, :expert, false, 0)
+  expect colorings_that_fit(to_text(made.dots)) == [to_text(made.answer)]
 }

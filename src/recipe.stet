@@ -5,6 +5,7 @@ import ./solver { Technique }
 pub table Level | title: Str {
   beginner      | "Beginner"
   intermediate  | "Intermediate"
+  expert        | "Expert"
 }
 
 // One recipe always makes the same puzzle.
@@ -15,12 +16,14 @@ const stages: List<List<Technique>> = [
   [:block, :checkerboard, :last_exit],
   [:border],
   [:pocket, :bottleneck],
+  [:what_if],
 ]
 
 table stage_count(level: Level, explains_border: Bool) -> Int {
   :beginner     | false => 1
   :beginner     | true  => 2
   :intermediate | _     => 3
+  :expert       | _     => 4
 }
 
 // The techniques that the puzzle may need, easiest first.

@@ -11,6 +11,11 @@ pub type Technique =
   | border        // Each clay takes one unbroken stretch of the border, if any.
   | pocket        // One clay can't reach a cell, so it's the other.
   | bottleneck    // Every route between two pieces of a clay goes through one cell.
+  | what_if       // One clay in a cell would soon force another cell to be both.
+
+// A what-if has to fit in a reader's head, so it's short and uses only the plainer techniques.
+const max_consequences = 4
+const what_if_techniques: List<Technique> = [:block, :checkerboard, :last_exit, :border]
 
 // Returns deductions that fill the board, or none if the techniques don't get that far. It always
 // uses the first technique that finds something, so list the easiest first.
@@ -19,14 +24,19 @@ pub fn solve(dots: Board, techniques: [Technique]) -> List<Deduction>? {
   empty_count = dots.shape.cells().count(cell => is_empty_cell(dots, cell))
   while made.size < empty_count {
     for found in try find_easiest(filled, techniques) {
-      // There may be several reasons for one cell.
-      if not is_empty_cell(filled, found.cell) { continue }
+      if is_overtaken(filled, found) { continue }
       filled.set(found.cell, found.clay)
       made.push(found)
     }
   }
 
   made
+}
+
+// Has another deduction from the same look at the board filled a cell that this one would fill?
+fn is_overtaken(filled: Board, found: Deduction) -> Bool {
+  not is_empty_cell(filled, found.cell)
+    or found.consequences.any(forced => not is_empty_cell(filled, forced.cell))
 }
 
 fn find_easiest(filled: Board, techniques: [Technique]) -> List<Deduction>? {
@@ -47,6 +57,7 @@ fn find(filled: Board, technique: Technique) -> List<Deduction> {
     :border => find_on_border(filled)
     :pocket => escape.find_pockets(filled)
     :bottleneck => escape.find_bottlenecks(filled)
+    :what_if => find_what_ifs(filled)
   }
 }
 
@@ -91,4 +102,35 @@ fn find_on_border(filled: Board) -> List<Deduction> {
   }
 
   found
+}
+
+fn find_what_ifs(filled: Board) -> List<Deduction> {
+  var found = List<Deduction>()
+  for cell in filled.shape.cells().filter(each => is_empty_cell(filled, each)) {
+    found.append(Clay.all.filter_map(clay => refute(filled, cell, clay)))
+  }
+
+  found
+}
+
+// Supposes that the cell is this clay, and follows what that forces, looking for a clash.
+fn refute(filled: Board, cell: Cell, supposed: Clay) -> Deduction? {
+  var trial = copy filled, consequences = List<Deduction>()
+  trial.set(cell, supposed)
+  while consequences.size < max_consequences {
+    forced = what_if_techniques.flat_map(technique => find(trial, technique))
+    for one in forced {
+      opposite = forced.first_where(other => other.cell == one.cell and other.clay != one.clay)
+      if opposite is some(other) {
+        consequences.push(one)
+        return Deduction { cell, clay: supposed.other(), clash: other.clash, consequences }
+      }
+    }
+
+    next = try forced.first()
+    trial.set(next.cell, next.clay)
+    consequences.push(next)
+  }
+
+  none
 }

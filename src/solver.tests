@@ -32,6 +32,8 @@ test after {
   :pocket, ".#. #.. ..."            => ".#. #.. ..."
   :bottleneck, "#.o.. ..... ..o.#"  => "#.o.. .###. ..o.#"
   :bottleneck, "#.o.. ..... ..o.."  => "#.o.. ..... ..o.."
+  :what_if, "#.o #.#"               => "#oo ###"
+  :what_if, "... ... ..."           => "... ... ..."
 }
 
 test "the solver gives up where its techniques end" {
