@@ -25,3 +25,32 @@ pub fn coloring_of(shape: Shape, bits: Int) -> Board {
 
   coloring
 }
+
+// The text between the first `before` and the next `after`.
+pub fn between(text: Str, before: Str, after: Str) -> Str {
+  rest = text.cut_text(before).1 else panic("there's no {before}")
+  rest.cut_text(after).0
+}
+
+// The value of the first attribute with this name.
+pub fn number_in(svg: Str, name: Str) -> F64 {
+  between(svg, " {name}=\"", "\"").to_float() else panic("{name} isn't a number")
+}
+
+// Reads the circles in a drawing back into a board, as they lie on its first rectangle.
+pub fn circles_in(svg: Str, shape: Shape) -> Board {
+  outline = between(svg, "<rect", ">")
+  cell_size = number_in(outline, "width") / F64(shape.width)
+  var dots = Grid.filled<Clay?>(shape, none)
+  for circle in svg.split_text("<circle").list()[1..] {
+    x = (number_in(circle, "cx") - number_in(outline, "x")) / cell_size - 0.5
+    y = (number_in(circle, "cy") - number_in(outline, "y")) / cell_size - 0.5
+    if x != x.round() or y != y.round() { panic("a dot is off center") }
+    cell = Cell { x: x.to_int() else panic("x is huge"), y: y.to_int() else panic("y is huge") }
+    dots.set(cell, if is_dark_color(between(circle, " fill=\"", "\"")) { :dark } else { :light })
+  }
+
+  dots
+}
+
+pub fn is_dark_color(color: Str) -> Bool { color < "#800000" }

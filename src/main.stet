@@ -1,11 +1,11 @@
 // Two Clays, Two Pieces: a maker of two-color grid puzzles.
 import cli
-import ./board
 import ./grid { Shape, Side }
 import ./puzzle
 import ./recipe { Level, Recipe }
+import ./sheet
 
-// Prints a puzzle and its answer.
+// Prints a puzzle as SVG.
 data Options { size: Side = 8, level: Level = :beginner, explain_border: Bool, seed: u32 = 1 }
 
 Options is cli.Cli { level as "--level" }
@@ -19,7 +19,6 @@ fn main() -> u8 {
     seed: options.seed,
   })
 
-  Console.print(board.to_text(made.dots))
-  Console.print(board.to_text(made.answer).trim_end())
+  Console.print(sheet.draw(made).trim_end())
   0
 }

@@ -2,4 +2,4 @@
 # Runs the built program, $PROGRAM, in an empty folder.
 set -eu
 
-[ "$("$PROGRAM" --size 20 | wc -l)" -eq 41 ]
+"$PROGRAM" --size 20 | grep -q "20 × 20"
