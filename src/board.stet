@@ -1,5 +1,5 @@
 // A grid whose cells are dark, light or still empty.
-import ./grid { Cell, Grid }
+import ./grid { Cell, Grid, Shape }
 
 pub type Clay = dark | light
 
@@ -75,4 +75,19 @@ pub fn to_text(board: Board) -> Text {
   }
 
   text
+}
+
+// Reads a picture that's written in the source, such as "#o. ..#", with a space between its rows.
+pub fn from_text(picture: Str) -> Board {
+  rows = picture.words().list()
+  var parsed = Grid.filled<Clay?>(Shape { width: rows[0].size, height: rows.size }, none)
+  for y, row in rows {
+    for x, mark in row.bytes {
+      if mark != '.' {
+        parsed.set(Cell { x, y }, if mark == '#' { :dark } else { :light })
+      }
+    }
+  }
+
+  parsed
 }

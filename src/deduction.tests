@@ -1,9 +1,9 @@
-import ./helpers { board_of }
+import ./board { from_text }
 
 fn at(x: Int, y: Int) -> Cell { Cell { x, y } }
 
 fn is_believed(picture: Str, cell: Cell, clay: Clay, clash: Clash) -> Bool {
-  replay(board_of(picture), [Deduction { cell, clay, clash }]) is not none
+  replay(from_text(picture), [Deduction { cell, clay, clash }]) is not none
 }
 
 test "the fourth cell of a block is the other clay" {
@@ -46,12 +46,12 @@ test "a deduction about a filled cell, or about cells off the board, isn't belie
 test "a deduction may rest on those before it, but not on those after it" {
   first = Deduction { cell: at(1, 1), clay: :light, clash: :solid_block(at(0, 0)) }
   second = Deduction { cell: at(2, 1), clay: :light, clash: :checkerboard(at(1, 0)) }
-  expect replay(board_of("##o #.."), [first, second]) == board_of("##o #oo")
-  expect replay(board_of("##o #.."), [second, first]) is none
+  expect replay(from_text("##o #.."), [first, second]) == from_text("##o #oo")
+  expect replay(from_text("##o #.."), [second, first]) is none
 }
 
 test "a what-if is believed if each of its consequences follows, and they end in the clash" {
-  dots = board_of("#.o #..")
+  dots = from_text("#.o #..")
   forced = Deduction { cell: at(1, 1), clay: :light, clash: :solid_block(at(0, 0)) }
   wrong = Deduction { ..forced, clay: :dark }
   what_if = Deduction { cell: at(1, 0), clay: :light, clash: :solid_block(at(0, 0)) }
@@ -59,7 +59,7 @@ test "a what-if is believed if each of its consequences follows, and they end in
   expect replay(dots, [Deduction { ..what_if, consequences: [forced] }]) is none
 
   cornered = Deduction { ..what_if, clash: :checkerboard(at(1, 0)), consequences: [forced] }
-  expect replay(board_of("#.o #.#"), [cornered]) == board_of("#oo #.#")
+  expect replay(from_text("#.o #.#"), [cornered]) == from_text("#oo #.#")
 }
 
 test "a border argument inside a what-if counts as one" {

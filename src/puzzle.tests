@@ -1,6 +1,5 @@
-import ./board { is_empty_cell, to_text }
+import ./board { from_text, is_empty_cell, to_text }
 import ./grid { Cell, Shape }
-import ./helpers { board_of }
 import ./model { colorings_that_fit }
 import ./recipe { Level }
 
@@ -81,7 +80,7 @@ test "the check refuses a wrong answer, a gap in the reasoning and an unexplaine
   expect checked(recipe, dots, answer, deductions[..deductions.size - 1]) is none
   expect checked(Recipe { ..recipe, explains_border: false }, dots, answer, deductions) is none
 
-  solid = board_of("## ##")
+  solid = from_text("## ##")
   expect checked(Recipe { ..recipe, shape: solid.shape }, solid, solid, []) is none
 }
 

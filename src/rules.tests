@@ -1,24 +1,25 @@
 import ./grid { Shape }
-import ./helpers { board_of, coloring_of }
+import ./board { from_text }
+import ./helpers { coloring_of }
 
 test "two interlocking pieces follow the rules, and so does a ring around an island" {
-  expect follows_rules(board_of("###o #ooo ###o #ooo"))
-  expect follows_rules(board_of("### #o# ###"))
+  expect follows_rules(from_text("###o #ooo ###o #ooo"))
+  expect follows_rules(from_text("### #o# ###"))
 }
 
 test "a solid block of either clay breaks the rules, wherever it is" {
-  expect not follows_rules(board_of("##o ##o ooo"))
-  expect not follows_rules(board_of("### #oo #oo"))
+  expect not follows_rules(from_text("##o ##o ooo"))
+  expect not follows_rules(from_text("### #oo #oo"))
 }
 
 test "a clay in two pieces breaks the rules, even if they meet at a corner" {
-  expect not follows_rules(board_of("#o# #o#"))
-  expect not follows_rules(board_of("o#o o#o"))
-  expect not follows_rules(board_of("##o #o# ###"))
+  expect not follows_rules(from_text("#o# #o#"))
+  expect not follows_rules(from_text("o#o o#o"))
+  expect not follows_rules(from_text("##o #o# ###"))
 }
 
 test "an unfinished coloring doesn't follow the rules" {
-  expect not follows_rules(board_of("###o #ooo ###o #oo."))
+  expect not follows_rules(from_text("###o #ooo ###o #oo."))
 }
 
 // These are the known counts for this puzzle, which is also called Yin-Yang.

@@ -22,3 +22,19 @@ test "the sheet names its puzzle and states the rules" {
   expect svg.contains("Expert · 6 × 5 · No. 42")
   expect svg.contains("Each color forms one piece") and svg.contains("No two-by-two block")
 }
+
+fn tip_titles(level: Level, explains_border: Bool) -> Text {
+  shape = Shape { width: 6, height: 6 }
+  svg = draw(puzzle.make(Recipe { shape, level, explains_border, seed: 1 }))
+  svg.split_text(`<g class="tip">`)
+    .list()[1..]
+    .map(tip => between(between(tip, "<text", "/text>"), ">", "<"))
+    .join(", ")
+}
+
+test tip_titles {
+  :beginner, false     => "No solid blocks, No checkerboards, Escape routes"
+  :beginner, true      => "No solid blocks, No checkerboards, Escape routes, Around the border"
+  :intermediate, false => ""
+  :expert, true        => "Around the border"
+}

@@ -49,7 +49,7 @@ fn find_easiest(filled: Board, techniques: [Technique]) -> List<Deduction>? {
 }
 
 // Every deduction that the technique makes from the board as it stands.
-fn find(filled: Board, technique: Technique) -> List<Deduction> {
+pub fn find(filled: Board, technique: Technique) -> List<Deduction> {
   match technique {
     :block => find_in_blocks(filled).filter(found => found.clash is :solid_block(_))
     :checkerboard => find_in_blocks(filled).filter(found => found.clash is :checkerboard(_))

@@ -1,16 +1,15 @@
 import random
-import ./board { reach, to_text }
+import ./board { from_text, reach, to_text }
 import ./deduction { replay }
 import ./grid { Shape }
-import ./helpers { board_of }
 import ./marble
 import ./model { colorings_that_fit }
 
 // The picture, with all that the technique finds in one look filled in.
 fn after(technique: Technique, picture: Str) -> Text {
-  var filled = board_of(picture)
-  for found in find(board_of(picture), technique) {
-    if replay(board_of(picture), [found]) is none { panic("the check refused {found}") }
+  var filled = from_text(picture)
+  for found in find(from_text(picture), technique) {
+    if replay(from_text(picture), [found]) is none { panic("the check refused {found}") }
     filled.set(found.cell, found.clay)
   }
 
@@ -37,9 +36,9 @@ test after {
 }
 
 test "the solver gives up where its techniques end" {
-  expect solve(board_of("##o #.."), [:block]) is none
-  expect solve(board_of("##o #.."), [:block, :checkerboard])?.size == 2
-  expect solve(board_of("... ... ..."), Technique.all) is none
+  expect solve(from_text("##o #.."), [:block]) is none
+  expect solve(from_text("##o #.."), [:block, :checkerboard])?.size == 2
+  expect solve(from_text("... ... ..."), Technique.all) is none
 }
 
 type SmallSide = Int where 2 <= it <= 5
@@ -61,7 +60,7 @@ test "whatever a technique finds is true of every coloring that fits" (
   seed: u32,
 ) {
   dots = some_dots(Shape { width, height }, seed)
-  colorings = colorings_that_fit(to_text(dots)).map(text => board_of(text))
+  colorings = colorings_that_fit(to_text(dots)).map(text => from_text(text))
   for technique in Technique.all {
     for found in find(dots, technique) {
       expect replay(dots, [found]) is not none
