@@ -3,10 +3,17 @@ import cli
 import ./grid { Shape, Side }
 import ./puzzle
 import ./recipe { Level, Recipe }
+import ./key
 import ./sheet
 
-// Prints a puzzle as SVG.
-data Options { size: Side = 8, level: Level = :beginner, explain_border: Bool, seed: u32 = 1 }
+// Prints a puzzle, or its key, as SVG.
+data Options {
+  size: Side = 8,
+  level: Level = :beginner,
+  explain_border: Bool,
+  seed: u32 = 1,
+  key: Bool,
+}
 
 Options is cli.Cli { level as "--level" }
 
@@ -19,6 +26,6 @@ fn main() -> u8 {
     seed: options.seed,
   })
 
-  Console.print(sheet.draw(made).trim_end())
+  Console.print((if options.key { key.draw(made) } else { sheet.draw(made) }).trim_end())
   0
 }

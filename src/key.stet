@@ -1,0 +1,76 @@
+// Draws the answer as a slab of two marbled clays.
+import markup
+import ./board { Clay }
+import ./page { Frame }
+import ./puzzle { Puzzle }
+import ./seam { Curve, Point }
+
+// Streaks that follow the seam, as in wedged clay. Each is a stroke along the seam, so a narrower
+// one leaves only the edges of the one before. `width` is in hundredths of a cell.
+table Streak | width: Int | on_dark: Str | on_light: Str {
+  core_edge  | 84         | "#6a3e2a"    | "#eedcbc"
+  outer_band | 76         | "#573122"    | "#f8eedb"
+  vein       | 52         | "#7a4930"    | "#e7d0a9"
+  inner_band | 46         | "#633927"    | "#f3e4c8"
+  blush      | 20         | "#8a5235"    | "#e6c79c"
+  joint      | 6          | "#a8643c"    | "#cf9f6c"
+}
+
+// The outline is written out each time, since some layout programs don't follow a `<use href>`.
+pub fn draw(made: Puzzle) -> Text {
+  frame = page.main_frame(made.answer.shape)
+  outline = path_data(frame, seam.outline(made.answer))
+  slab: Html = """
+    <rect x="{frame.left}" y="{frame.top}" width="{frame.width()}" height="{frame.height()}" rx="{frame.cell_size / 3}"/>
+    """
+  body: Html = """
+    <defs>
+    <clipPath id="slab">{slab}</clipPath>
+    <clipPath id="dark"><path d="{outline}"/></clipPath>
+    </defs>
+    <g clip-path="url(#slab)">
+    <g id="light-clay" fill="{page.fill(:light)}">{slab}</g>
+    {draw_streaks(frame, outline, :light)}
+    <path id="dark-clay" d="{outline}" fill="{page.fill(:dark)}"/>
+    <g clip-path="url(#dark)">{draw_streaks(frame, outline, :dark)}</g>
+    <path d="{frame.inner_lines()}" stroke="#a98868" stroke-opacity="0.4"/>
+    </g>
+    <g fill="none" stroke="{page.ink}" stroke-width="2.5">{slab}</g>
+    <g id="dots">{frame.each_dot(made.dots, (x, y, clay) => draw_dot(frame, x, y, clay))}</g>
+    <text x="{page.width / 2}" y="{frame.bottom() + 34}" font-size="16" text-anchor="middle">The small rings mark the dots that were given.</text>
+    """
+
+  page.document("Two Clays, Two Pieces: The Key", made.recipe, frame.bottom() + 60, body)
+}
+
+fn draw_streaks(frame: Frame, outline: Str, clay: Clay) -> List<Html> {
+  Streak.all.map(streak => {
+    color = if clay == :dark { streak.on_dark } else { streak.on_light }
+    width = F64(streak.width * frame.cell_size) / 100.0
+    """
+      <path d="{outline}" fill="none" stroke="{color}" stroke-width="{width.to_fixed(2)}" stroke-linejoin="round"/>
+      """
+  })
+}
+
+fn draw_dot(frame: Frame, x: Int, y: Int, clay: Clay) -> Html {
+  """
+    <circle cx="{x}" cy="{y}" r="{frame.cell_size / 8}" fill="{page.fill(clay)}" stroke="{page.fill(clay.other())}" stroke-width="1.5"/>
+    """
+}
+
+fn path_data(frame: Frame, curves: [Curve]) -> Text {
+  var path = "M{on_page(frame, curves[curves.size - 1].end)}"
+  for curve in curves {
+    points = [curve.first_control, curve.second_control, curve.end]
+    path.add("C{points.map(point => on_page(frame, point)).join(" ")}")
+  }
+
+  path + "Z"
+}
+
+fn on_page(frame: Frame, point: Point) -> Text {
+  x = F64(frame.left) + point.x * F64(frame.cell_size)
+  y = F64(frame.top) + point.y * F64(frame.cell_size)
+  "{x.to_fixed(1)},{y.to_fixed(1)}"
+}
