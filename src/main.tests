@@ -1,0 +1,56 @@
+// These tests run the real main on a simulated machine.
+import server/scenarios { CommandResult, check_concurrent, read_file, run_command }
+import ./helpers { between }
+
+fn with_tool(scene: fn()) {
+  scenarios.run(main, autostart: false, files: [("notes.txt", "glazes")], scene)
+}
+
+test "it saves the sheet and the key of the puzzle that was asked for" with scenarios {
+  shape = Shape { width: 6, height: 5 }
+  made = puzzle.make(Recipe { shape, level: :expert, explains_border: true, seed: 7 })
+  stem = "may/issue/clays-expert-border-6x5-7"
+  with_tool(() => {
+    expect run_command("--width 6 --height 5 --level expert --explain-border --seed 7 -o may/issue")
+      == CommandResult { stdout: "{stem}-puzzle.svg\n{stem}-key.svg\n" }
+    expect read_file("{stem}-puzzle.svg") == sheet.draw(made)
+    expect read_file("{stem}-key.svg") == key.draw(made)
+  })
+}
+
+test "with no options it makes a beginner's puzzle, whose number makes it again" with scenarios {
+  with_tool(() => {
+    first = run_command("")
+    seed = between(first.stdout, "./clays-beginner-8x8-", "-puzzle.svg")
+    expect run_command("--seed {seed} --out again").exit_code == 0
+    for kind in ["puzzle", "key"] {
+      name = "clays-beginner-8x8-{seed}-{kind}.svg"
+      expect read_file(name) is not none
+      expect read_file("again/{name}") == read_file(name)
+    }
+  })
+}
+
+test "an option that's out of range is refused" with scenarios {
+  with_tool(() => {
+    for option in [
+      "--width 4", "--width 21", "--height 4", "--height 21", "--seed -1", "--level x",
+    ] {
+      refusal = run_command(option)
+      expect refusal.exit_code == 2 and refusal.stdout == ""
+      expect refusal.stderr.contains(option.cut(' ').0)
+    }
+  })
+}
+
+test "a folder that can't be written is reported" with scenarios {
+  with_tool(() => {
+    refusal = run_command("--out notes.txt")
+    expect refusal.exit_code == 1 and refusal.stdout == ""
+    expect refusal.stderr.starts_with("two-clays: \"notes.txt\"")
+  })
+}
+
+test "two runs at once can share a new folder" with scenarios {
+  with_tool(() => check_concurrent("--width 5 --seed 1 -o new", "--width 5 --seed 2 -o new"))
+}
