@@ -27,7 +27,7 @@ pub TooEasy is Shown {
 const max_attempts = 200
 
 pub fn make(recipe: Recipe) -> Puzzle {
-  var rng = random.new(recipe.seed)
+  var rng = recipe.new_rng()
   for _ in 0..max_attempts {
     answer = marble.wind(recipe.shape, edit rng)
     dots = erase(answer, recipe.techniques(), edit rng)

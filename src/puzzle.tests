@@ -62,6 +62,16 @@ test "an intermediate puzzle has no dot to spare" (seed: u32) {
   }
 }
 
+test "one seed gives each level its own answer" {
+  answers = Level.all.map(level => to_text(square(6, level, false, 1).answer))
+  expect Set.of(answers).size == answers.size
+}
+
+test "above the beginner's level, the border tip doesn't change the puzzle" {
+  level = each(Level.intermediate, Level.expert)
+  expect square(6, level, true, 1).dots == square(6, level, false, 1).dots
+}
+
 test "a grid that's too small for its level is refused" {
   shape = Shape { width: 2, height: 2 }
   expect make(Recipe {
@@ -84,8 +94,10 @@ test "the check refuses a wrong answer, a gap in the reasoning and an unexplaine
   expect checked(Recipe { ..recipe, shape: solid.shape }, solid, solid, []) is none
 }
 
-// The check once refused this puzzle.
+// The solver once proposed such deductions for several of these seeds, and the check refused them.
 test "one what-if may fill a cell that another's consequences name" {
-  made = square(5, :expert, false, 0)
-  expect colorings_that_fit(to_text(made.dots)) == [to_text(made.answer)]
+  var rng = random.new(each(0..20))
+  answer = marble.wind(Shape { width: 6, height: 6 }, edit rng)
+  dots = erase(answer, Technique.all, edit rng)
+  expect replay(dots, solve(dots, Technique.all) else []) == answer
 }

@@ -1,4 +1,5 @@
 // What the editor asks for, and the reasoning that it allows.
+import random { Rng }
 import ./grid { Shape }
 import ./solver { Technique }
 
@@ -25,6 +26,10 @@ table stage_count(level: Level, explains_border: Bool) -> Int {
   :intermediate | _     => 3
   :expert       | _     => 4
 }
+
+// An editor may well give every puzzle in an issue the same number. Each stage has its own random
+// numbers, so that the beginner's key doesn't give away the expert's answer.
+pub fn Recipe.new_rng(self) -> Rng { random.stream(@seed, stage_count(@level, @explains_border)) }
 
 // The techniques that the puzzle may need, easiest first.
 pub fn Recipe.techniques(self) -> List<Technique> {
