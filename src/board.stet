@@ -43,24 +43,6 @@ fn is_block_of(board: Board, corner: Cell, falling: Clay, rising: Clay) -> Bool 
     and holds(board, corner.moved(0, 1), rising)
 }
 
-// Marks the cells that the clay could reach from `start`, through its own cells and empty ones.
-pub fn reach(board: Board, start: Cell, clay: Clay) -> Grid<Bool> {
-  require is_open_to(board, start, clay)
-
-  var reached = Grid.filled(board.shape, false), waiting: List<Cell> = [start]
-  reached.set(start, true)
-  while waiting.pop() is some(cell) {
-    for next in cell.neighbors() {
-      if is_open_to(board, next, clay) and not reached.at(next) {
-        reached.set(next, true)
-        waiting.push(next)
-      }
-    }
-  }
-
-  reached
-}
-
 // Draws the board with # for dark, o for light and . for an empty cell.
 pub fn to_text(board: Board) -> Text {
   var text = ""

@@ -1,6 +1,7 @@
 // Deductions, and the check that decides whether to believe them. The solver only proposes
 // deductions, so a mistake there can't give a puzzle a second answer.
-import ./board { Board, Clay, holds, is_checkerboard, is_empty_cell, is_open_to, is_solid, reach }
+import ./board { Board, Clay, holds, is_checkerboard, is_empty_cell, is_open_to, is_solid }
+import ./flood { reach }
 import ./grid { Cell, Shape }
 
 // Something on a board that no answer can contain.

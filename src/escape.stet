@@ -1,5 +1,6 @@
 // Reasons about escape routes: the ways in which a clay's pieces can still be joined.
-import ./board { Board, Clay, holds, is_empty_cell, is_open_to, reach }
+import ./board { Board, Clay, holds, is_empty_cell, is_open_to }
+import ./flood { reach }
 import ./deduction { Deduction }
 import ./grid { Cell, Grid }
 

@@ -25,7 +25,17 @@ pub fn Shape.has(self, cell: Cell) -> Bool { 0 <= cell.x < @width and 0 <= cell.
 
 // Every cell, in reading order.
 pub fn Shape.cells(self) -> List<Cell> {
-  List.filled_by(@width * @height, at => Cell { x: at % @width, y: at / @width })
+  claim every cell in result { @has(cell) }
+  claim every cell: Cell {
+    if @has(cell) { result.has(cell) }
+  }
+
+  cells = List.filled_by(@width * @height, at => Cell { x: at % @width, y: at / @width })
+  prove every cell: Cell {
+    if @has(cell) { cells[cell.y * @width + cell.x] == cell }
+  }
+
+  cells
 }
 
 // The cells around the edge, clockwise from the top left.
@@ -56,6 +66,11 @@ pub type Grid<T> { pub readonly shape: Shape, values: List<T> }
   claim @values.size == @shape.width * @shape.height
 
 pub fn Grid.filled<T: Copy>(shape: Shape, value: T) -> Grid<T> {
+  claim result.shape == shape
+  claim every cell: Cell {
+    if shape.has(cell) { identical(result.at(cell), value) }
+  }
+
   Grid { shape, values: List.filled(shape.width * shape.height, value) }
 }
 
@@ -67,6 +82,10 @@ pub fn Grid.at<T: Copy>(self, cell: Cell) -> T {
 
 pub fn Grid.set<T: Copy>(edit self, cell: Cell, take value: T) {
   require @shape.has(cell)
+  claim @shape == old @shape and identical(@at(cell), old value)
+  claim every other: Cell {
+    if @shape.has(other) and other != cell { identical(@at(other), (old self).at(other)) }
+  }
 
   @values[cell.y * @shape.width + cell.x] = value
 }

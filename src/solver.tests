@@ -1,5 +1,6 @@
 import random
-import ./board { from_text, reach, to_text }
+import ./board { from_text, to_text }
+import ./flood { reach }
 import ./deduction { replay }
 import ./grid { Shape }
 import ./marble
