@@ -2,7 +2,7 @@
 // deductions, so a mistake there can't give a puzzle a second answer.
 import ./board { Board, Clay, holds, is_checkerboard, is_empty_cell, is_open_to, is_solid }
 import ./flood { reach }
-import ./grid { Cell, Shape }
+import ./grid { Cell }
 
 // Something on a board that no answer can contain.
 pub type Clash =
@@ -36,24 +36,12 @@ fn has_clash(board: Board, clash: Clash) -> Bool {
 // Are the cells on the border, in clockwise order, with `clay` at just the first and the third?
 fn is_crossing(board: Board, cells: [Cell; 4], clay: Clay) -> Bool {
   [first, second, third, fourth] = cells
-  shape = board.shape
-  cells.all(cell => shape.is_on_border(cell))
-    and is_clockwise(shape, first, second, third)
-    and is_clockwise(shape, third, fourth, first)
+  board.shape.is_clockwise(first, second, third)
+    and board.shape.is_clockwise(third, fourth, first)
     and holds(board, first, clay)
     and holds(board, second, clay.other())
     and holds(board, third, clay)
     and holds(board, fourth, clay.other())
-}
-
-// Going clockwise around the border from `from`, do we pass `between` before we get to `to`?
-fn is_clockwise(shape: Shape, from: Cell, between: Cell, to: Cell) -> Bool {
-  require shape.is_on_border(from), shape.is_on_border(between), shape.is_on_border(to)
-
-  a = shape.place_on_border(from)
-  b = shape.place_on_border(between)
-  c = shape.place_on_border(to)
-  a < b < c or b < c < a or c < a < b
 }
 
 fn is_cut_off(board: Board, from: Cell, to: Cell, clay: Clay) -> Bool {

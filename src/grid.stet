@@ -62,6 +62,13 @@ pub fn Shape.place_on_border(self, cell: Cell) -> Int {
   2 * (@width + @height - 2) - cell.x - cell.y
 }
 
+// Are the cells all on the border, with `between` on the clockwise way from `from` to `to`?
+pub fn Shape.is_clockwise(self, from: Cell, between: Cell, to: Cell) -> Bool {
+  if not (@is_on_border(from) and @is_on_border(between) and @is_on_border(to)) { return false }
+  (a, b, c) = (@place_on_border(from), @place_on_border(between), @place_on_border(to))
+  a < b < c or b < c < a or c < a < b
+}
+
 pub type Grid<T> { pub readonly shape: Shape, values: List<T> }
   claim @values.size == @shape.width * @shape.height
 
