@@ -3,6 +3,8 @@
 import ./board { Board, Clay, holds, is_checkerboard, is_empty_cell, is_open_to, is_solid }
 import ./flood { reach }
 import ./grid { Cell }
+import ./meaning { Route, fits, is_answer, is_solid_block, leads }
+import ./topology
 
 // Something on a board that no answer can contain.
 pub type Clash =
@@ -20,10 +22,16 @@ pub fn Deduction.uses_border(self) -> Bool {
   @clash is :crossing(_, _, _, _) or @consequences.any(each => each.uses_border())
 }
 
+spec fn has_no_answer(board: Board) -> Bool {
+  every coloring: Board { not is_answer(coloring, board) }
+}
+
 fn has_clash(board: Board, clash: Clash) -> Bool {
+  claim if result { has_no_answer(board) }
+
   match clash {
-    :solid_block(corner) => board.shape.has(corner) and is_solid(board, corner)
-    :checkerboard(corner) => board.shape.has(corner) and is_checkerboard(board, corner)
+    :solid_block(corner) => has_solid_block_at(board, corner)
+    :checkerboard(corner) => has_checkerboard_at(board, corner)
     :cut_off(from, to) => is_cut_off(board, from, to, :dark) or is_cut_off(board, from, to, :light)
     :crossing(first, second, third, fourth) => is_crossing(
       board,
@@ -33,33 +41,101 @@ fn has_clash(board: Board, clash: Clash) -> Bool {
   }
 }
 
+fn has_solid_block_at(board: Board, corner: Cell) -> Bool {
+  claim if result { has_no_answer(board) }
+
+  if not board.shape.has(corner) or not is_solid(board, corner) { return false }
+  prove every coloring: Board {
+    if fits(coloring, board) {
+      is_solid_block(coloring, corner, :dark) or is_solid_block(coloring, corner, :light)
+    }
+  }
+
+  true
+}
+
+fn has_checkerboard_at(board: Board, corner: Cell) -> Bool {
+  claim if result { has_no_answer(board) }
+
+  if not board.shape.has(corner) or not is_checkerboard(board, corner) { return false }
+  prove every coloring: Board {
+    if is_answer(coloring, board) { false }
+  } by {
+    topology.no_checkerboard(coloring, corner)
+  }
+
+  true
+}
+
 // Are the cells on the border, in clockwise order, with `clay` at just the first and the third?
 fn is_crossing(board: Board, cells: [Cell; 4], clay: Clay) -> Bool {
+  claim if result { has_no_answer(board) }
+
   [first, second, third, fourth] = cells
-  board.shape.is_clockwise(first, second, third)
+  is_in_order = board.shape.is_clockwise(first, second, third)
     and board.shape.is_clockwise(third, fourth, first)
-    and holds(board, first, clay)
+  takes_turns = holds(board, first, clay)
     and holds(board, second, clay.other())
     and holds(board, third, clay)
     and holds(board, fourth, clay.other())
+  if not (is_in_order and takes_turns) { return false }
+  prove every coloring: Board {
+    if is_answer(coloring, board) { false }
+  } by {
+    topology.no_crossing(coloring, clay, first, second, third, fourth)
+  }
+
+  true
 }
 
 fn is_cut_off(board: Board, from: Cell, to: Cell, clay: Clay) -> Bool {
-  holds(board, from, clay) and holds(board, to, clay) and not reach(board, from, clay).at(to)
+  claim if result { has_no_answer(board) }
+
+  if not holds(board, from, clay) or not holds(board, to, clay) { return false }
+  reached = reach(board, from, clay)
+  prove every coloring: Board, route: Route {
+    if fits(coloring, board) and leads(coloring, clay, route, from, to) { reached.at(to) }
+  } by {
+    flood.route_stays_marked(board, clay, reached, coloring, route.cells, route.cells.size - 1)
+  }
+
+  not reached.at(to)
 }
 
 fn is_sound(board: Board, deduction: Deduction) -> Bool {
+  claim if result { is_empty_cell(board, deduction.cell) }
+  claim every coloring: Board {
+    if result and is_answer(coloring, board) { holds(coloring, deduction.cell, deduction.clay) }
+  }
+
   if not is_empty_cell(board, deduction.cell) { return false }
   var trial = board
   trial.set(deduction.cell, deduction.clay.other())
+  prove every coloring: Board {
+    if is_answer(coloring, board) and not holds(coloring, deduction.cell, deduction.clay) {
+      is_answer(coloring, trial)
+    }
+  }
+
   outcome = replay(trial, deduction.consequences) else return false
   has_clash(outcome, deduction.clash)
 }
 
+// `filled` has all of the dots, and has lost none of their answers.
+pub spec fn follows_from(filled: Board, dots: Board) -> Bool {
+  fits(filled, dots) and every coloring: Board {
+    if is_answer(coloring, dots) { is_answer(coloring, filled) }
+  }
+}
+
 // Fills in the deductions, in order. Returns none if one of them doesn't follow.
 pub fn replay(dots: Board, deductions: [Deduction]) -> Board? {
+  claim if result is some(filled) { follows_from(filled, dots) }
+
   var filled = dots
   for deduction in deductions {
+    invariant follows_from(filled, dots)
+
     if not is_sound(filled, deduction) { return none }
     filled.set(deduction.cell, deduction.clay)
   }

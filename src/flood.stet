@@ -1,7 +1,7 @@
 // Finds how far a clay can spread across a board.
 import ./board { Board, Clay, is_open_to }
 import ./grid { Cell, Grid }
-import ./meaning { are_joined, is_full, touches }
+import ./meaning { are_joined, fits, is_full, is_route, touches }
 import ./routes
 
 // Marks the cells that the clay could reach from `start`, through its own cells and empty ones.
@@ -9,26 +9,40 @@ pub fn reach(board: Board, start: Cell, clay: Clay) -> Grid<Bool> {
   require is_open_to(board, start, clay)
   claim result.shape == board.shape and is_marked(result, start)
   claim marks_are_joined(board, clay, start, result)
+  claim has_spread(board, clay, result, [])
 
   var reached = Grid.filled(board.shape, false), waiting: List<Cell> = [start]
   reached.set(start, true)
   proof if is_full(board) { routes.joined_to_itself(board, clay, start) }
+
   while waiting.pop() is some(cell) {
     invariant reached.shape == board.shape and is_marked(reached, start)
     invariant every each in waiting { is_marked(reached, each) }
     invariant marks_are_joined(board, clay, start, reached)
+    invariant has_spread(board, clay, reached, waiting)
 
-    for next in cell.neighbors() {
+    neighbors = cell.neighbors()
+    for side, next in neighbors {
       invariant reached.shape == board.shape
         and is_marked(reached, start)
         and is_marked(reached, cell)
       invariant every each in waiting { is_marked(reached, each) }
       invariant marks_are_joined(board, clay, start, reached)
+      invariant has_spread(board, clay, reached, waiting + [cell])
+      invariant every i in 0..side {
+        if is_open_to(board, neighbors[i], clay) { is_marked(reached, neighbors[i]) }
+      }
 
       if is_open_to(board, next, clay) and not reached.at(next) {
         proof if is_full(board) { routes.joined_one_further(board, clay, start, cell, next) }
         reached.set(next, true)
         waiting.push(next)
+      }
+    }
+
+    prove every next: Cell {
+      if touches(cell, next) {
+        next == neighbors[0] or next == neighbors[1] or next == neighbors[2] or next == neighbors[3]
       }
     }
   }
@@ -43,5 +57,32 @@ pub spec fn is_marked(marks: Grid<Bool>, cell: Cell) -> Bool {
 pub spec fn marks_are_joined(board: Board, clay: Clay, start: Cell, marks: Grid<Bool>) -> Bool {
   every cell: Cell {
     if is_full(board) and is_marked(marks, cell) { are_joined(board, clay, start, cell) }
+  }
+}
+
+// The marks have spread to every open neighbor, except perhaps from the cells that are waiting.
+pub spec fn has_spread(board: Board, clay: Clay, marks: Grid<Bool>, waiting: [Cell]) -> Bool {
+  every cell: Cell, next: Cell {
+    if is_marked(marks, cell) and touches(cell, next) and is_open_to(board, next, clay) {
+      is_marked(marks, next) or waiting.has(cell)
+    }
+  }
+}
+
+// However the board is filled in, a route that starts among the marks stays among them.
+pub proof fn route_stays_marked(
+  board: Board,
+  clay: Clay,
+  marks: Grid<Bool>,
+  coloring: Board,
+  cells: [Cell],
+  steps: Int,
+) {
+  require has_spread(board, clay, marks, []), fits(coloring, board)
+  require is_route(coloring, clay, cells), is_marked(marks, cells[0]), 0 <= steps < cells.size
+  claim is_marked(marks, cells[steps])
+
+  if steps > 0 {
+    route_stays_marked(board, clay, marks, coloring, cells, steps - 1)
   }
 }

@@ -61,3 +61,14 @@ pub spec fn is_legal(coloring: Board) -> Bool {
     and not has_solid_block(coloring, :dark)
     and not has_solid_block(coloring, :light)
 }
+
+// The coloring agrees with every dot.
+pub spec fn fits(coloring: Board, dots: Board) -> Bool {
+  coloring.shape == dots.shape and every cell: Cell {
+    if dots.shape.has(cell) and dots.at(cell) is not none { coloring.at(cell) == dots.at(cell) }
+  }
+}
+
+pub spec fn is_answer(coloring: Board, dots: Board) -> Bool {
+  is_legal(coloring) and fits(coloring, dots)
+}

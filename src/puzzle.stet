@@ -3,7 +3,9 @@
 import random { Rng }
 import ./board { Board }
 import ./deduction { Deduction, replay }
+import ./grid { Cell }
 import ./marble
+import ./meaning { is_answer }
 import ./recipe { Recipe }
 import ./rules { follows_rules }
 import ./solver { Technique, solve }
@@ -14,6 +16,13 @@ pub type Puzzle {
   pub readonly answer: Board,
   pub readonly deductions: List<Deduction>,  // These lead from the dots to the answer.
 }
+  // The answer follows the rules, and fits the dots.
+  claim is_answer(@answer, @dots)
+
+  // No other coloring does.
+  claim every other: Board, cell: Cell {
+    if is_answer(other, @dots) and @dots.shape.has(cell) { other.at(cell) == @answer.at(cell) }
+  }
 
 // Every coloring that was tried gave too easy a puzzle, as happens if the grid is too small.
 pub type TooEasy {}
