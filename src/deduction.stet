@@ -18,10 +18,6 @@ pub type Clash =
 // way of the `consequences` that it forces.
 pub data Deduction { cell: Cell, clay: Clay, clash: Clash, consequences: List<Deduction> = [] }
 
-pub fn Deduction.uses_border(self) -> Bool {
-  @clash is :crossing(_, _, _, _) or @consequences.any(each => each.uses_border())
-}
-
 spec fn has_no_answer(board: Board) -> Bool {
   every coloring: Board { not is_answer(coloring, board) }
 }

@@ -61,11 +61,3 @@ test "a what-if is believed if each of its consequences follows, and they end in
   cornered = Deduction { ..what_if, clash: :checkerboard(at(1, 0)), consequences: [forced] }
   expect replay(from_text("#.o #.#"), [cornered]) == from_text("#oo #.#")
 }
-
-test "a border argument inside a what-if counts as one" {
-  corner = at(0, 0)
-  plain = Deduction { cell: corner, clay: :dark, clash: :solid_block(corner) }
-  by_border = Deduction { ..plain, clash: :crossing(corner, corner, corner, corner) }
-  expect not Deduction { ..plain, consequences: [plain] }.uses_border()
-  expect Deduction { ..plain, consequences: [plain, by_border] }.uses_border()
-}

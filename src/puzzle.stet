@@ -24,6 +24,18 @@ pub type Puzzle {
     if is_answer(other, @dots) and @dots.shape.has(cell) { other.at(cell) == @answer.at(cell) }
   }
 
+  // The deductions are enough to solve it.
+  claim replay(@dots, @deductions) == @answer
+
+  // A beginner needs no what-if, in which a border argument could hide, and needs no border
+  // argument unless the recipe explains it.
+  claim if @recipe.level == :beginner {
+    every each in @deductions {
+      each.consequences.is_empty()
+        and (each.clash is not :crossing(_, _, _, _) or @recipe.explains_border)
+    }
+  }
+
 // Every coloring that was tried gave too easy a puzzle, as happens if the grid is too small.
 pub type TooEasy {}
 
@@ -36,6 +48,8 @@ pub TooEasy is Shown {
 const max_attempts = 200
 
 pub fn make(recipe: Recipe) -> Puzzle {
+  claim if succeeds { result.recipe == recipe }
+
   var rng = recipe.new_rng()
   for _ in 0..max_attempts {
     answer = marble.wind(recipe.shape, edit rng)
@@ -65,9 +79,17 @@ fn erase(take dots: Board, techniques: [Technique], edit rng: Rng) -> Board {
 // This is the only place where a Puzzle is built, and it trusts neither the winding nor the solver.
 fn checked(recipe: Recipe, dots: Board, answer: Board, deductions: [Deduction]) -> Puzzle? {
   if not follows_rules(answer) or replay(dots, deductions) != answer { return none }
-  if recipe.level == :beginner and not recipe.explains_border {
-    if deductions.any(each => each.uses_border()) { return none }
+  if recipe.level == :beginner and not deductions.all(each => suits_beginner(each, recipe)) {
+    return none
   }
 
   Puzzle { recipe, dots, answer, deductions }
+}
+
+fn suits_beginner(deduction: Deduction, recipe: Recipe) -> Bool {
+  if not deduction.consequences.is_empty() { return false }
+  match deduction.clash {
+    :solid_block(_) | :checkerboard(_) | :cut_off(_, _) => true
+    :crossing(_, _, _, _) => recipe.explains_border
+  }
 }

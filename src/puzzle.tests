@@ -101,3 +101,9 @@ test "one what-if may fill a cell that another's consequences name" {
   dots = erase(answer, Technique.all, edit rng)
   expect replay(dots, solve(dots, Technique.all) else []) == answer
 }
+
+test "the check refuses a what-if for a beginner, even with the border tip" {
+  Puzzle { recipe, dots, answer, deductions } = square(6, :expert, true, 1)
+  expect checked(recipe, dots, answer, deductions) is not none
+  expect checked(Recipe { ..recipe, level: :beginner }, dots, answer, deductions) is none
+}

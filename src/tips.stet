@@ -1,4 +1,5 @@
 // The techniques that a sheet can explain, and which of them it does.
+import ./puzzle { Puzzle }
 import ./recipe { Recipe }
 import ./solver { Technique }
 
@@ -42,4 +43,12 @@ pub fn shown_for(recipe: Recipe) -> List<Tip> {
   } else {
     recipe.level == :beginner
   })
+}
+
+// If a beginner's puzzle depends on a border argument, the border is among the sheet's tips.
+pub proof fn border_is_explained(made: Puzzle) {
+  require made.recipe.level == :beginner
+  claim if made.deductions.any(each => each.clash is :crossing(_, _, _, _)) {
+    shown_for(made.recipe).has(:border)
+  }
 }
