@@ -3,7 +3,7 @@
 import ./board { Board, Clay, holds, is_checkerboard, is_empty_cell, is_open_to, is_solid }
 import ./flood { reach }
 import ./grid { Cell }
-import ./meaning { Route, fits, is_answer, is_solid_block, leads }
+import ./meaning { Route, fits, is_answer, leads }
 import ./topology
 
 // Something on a board that no answer can contain.
@@ -26,7 +26,7 @@ fn has_clash(board: Board, clash: Clash) -> Bool {
   claim if result { has_no_answer(board) }
 
   match clash {
-    :solid_block(corner) => has_solid_block_at(board, corner)
+    :solid_block(corner) => board.shape.has(corner) and is_solid(board, corner)
     :checkerboard(corner) => has_checkerboard_at(board, corner)
     :cut_off(from, to) => is_cut_off(board, from, to, :dark) or is_cut_off(board, from, to, :light)
     :crossing(first, second, third, fourth) => is_crossing(
@@ -35,19 +35,6 @@ fn has_clash(board: Board, clash: Clash) -> Bool {
       :dark,
     ) or is_crossing(board, [first, second, third, fourth], :light)
   }
-}
-
-fn has_solid_block_at(board: Board, corner: Cell) -> Bool {
-  claim if result { has_no_answer(board) }
-
-  if not board.shape.has(corner) or not is_solid(board, corner) { return false }
-  prove every coloring: Board {
-    if fits(coloring, board) {
-      is_solid_block(coloring, corner, :dark) or is_solid_block(coloring, corner, :light)
-    }
-  }
-
-  true
 }
 
 fn has_checkerboard_at(board: Board, corner: Cell) -> Bool {
@@ -98,6 +85,7 @@ fn is_cut_off(board: Board, from: Cell, to: Cell, clay: Clay) -> Bool {
   not reached.at(to)
 }
 
+// Supposes the other clay, and confirms that it leads to the clash.
 fn is_sound(board: Board, deduction: Deduction) -> Bool {
   claim if result { is_empty_cell(board, deduction.cell) }
   claim every coloring: Board {
@@ -107,12 +95,6 @@ fn is_sound(board: Board, deduction: Deduction) -> Bool {
   if not is_empty_cell(board, deduction.cell) { return false }
   var trial = board
   trial.set(deduction.cell, deduction.clay.other())
-  prove every coloring: Board {
-    if is_answer(coloring, board) and not holds(coloring, deduction.cell, deduction.clay) {
-      is_answer(coloring, trial)
-    }
-  }
-
   outcome = replay(trial, deduction.consequences) else return false
   has_clash(outcome, deduction.clash)
 }
@@ -130,8 +112,6 @@ pub fn replay(dots: Board, deductions: [Deduction]) -> Board? {
 
   var filled = dots
   for deduction in deductions {
-    invariant follows_from(filled, dots)
-
     if not is_sound(filled, deduction) { return none }
     filled.set(deduction.cell, deduction.clay)
   }

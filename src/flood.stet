@@ -16,9 +16,7 @@ pub fn reach(board: Board, start: Cell, clay: Clay) -> Grid<Bool> {
   proof if is_full(board) { routes.joined_to_itself(board, clay, start) }
 
   while waiting.pop() is some(cell) {
-    invariant reached.shape == board.shape and is_marked(reached, start)
     invariant every each in waiting { is_marked(reached, each) }
-    invariant marks_are_joined(board, clay, start, reached)
     invariant has_spread(board, clay, reached, waiting)
 
     neighbors = cell.neighbors()
@@ -26,7 +24,6 @@ pub fn reach(board: Board, start: Cell, clay: Clay) -> Grid<Bool> {
       invariant reached.shape == board.shape
         and is_marked(reached, start)
         and is_marked(reached, cell)
-      invariant every each in waiting { is_marked(reached, each) }
       invariant marks_are_joined(board, clay, start, reached)
       invariant has_spread(board, clay, reached, waiting + [cell])
       invariant every i in 0..side {
@@ -37,12 +34,6 @@ pub fn reach(board: Board, start: Cell, clay: Clay) -> Grid<Bool> {
         proof if is_full(board) { routes.joined_one_further(board, clay, start, cell, next) }
         reached.set(next, true)
         waiting.push(next)
-      }
-    }
-
-    prove every next: Cell {
-      if touches(cell, next) {
-        next == neighbors[0] or next == neighbors[1] or next == neighbors[2] or next == neighbors[3]
       }
     }
   }

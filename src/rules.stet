@@ -10,9 +10,6 @@ pub fn follows_rules(coloring: Board) -> Bool {
 
   cells = coloring.shape.cells()
   if cells.any(cell => coloring.at(cell) is none or is_solid(coloring, cell)) { return false }
-  prove every cell: Cell {
-    if coloring.shape.has(cell) { not is_solid(coloring, cell) }
-  }
 
   is_connected(coloring, :dark) and is_connected(coloring, :light)
 }
