@@ -107,3 +107,16 @@ test "the check refuses a what-if for a beginner, even with the border tip" {
   expect checked(recipe, dots, answer, deductions) is not none
   expect checked(Recipe { ..recipe, level: :beginner }, dots, answer, deductions) is none
 }
+
+test "the model agrees at the usual size too" {
+  shape = Shape { width: 8, height: 8 }
+  made = make(Recipe { shape, level: each(Level.all), explains_border: false, seed: 2027 })
+  expect colorings_that_fit(to_text(made.dots)) == [to_text(made.answer)]
+}
+
+// A puzzle's number is printed in the newsletter, so it has to keep its meaning.
+test "a number makes the same puzzle that it always has" {
+  expect square(6, :beginner, false, 1).dots
+    == from_text("#.###. .o.#.. o..#.. .#.#.. .##... .....#")
+  expect square(6, :expert, false, 1).dots == from_text(".o.... o..o.. ..o.#. ..o.o. .o.o.. ......")
+}
