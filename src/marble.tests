@@ -1,4 +1,3 @@
-import arrays
 import ./board { to_text }
 
 type SmallSide = Int where 2 <= it <= 8
@@ -32,7 +31,8 @@ test "the clays wind, and the straight teeth of the combs are gone" {
   for seed in 0..10 {
     coloring = wound(8, seed)
     for cell in coloring.shape.cells().filter(each => 2 <= each.x < 6 and 2 <= each.y < 6) {
-      [above, right, below, left] = arrays.map(cell.neighbors(), next => coloring.at(next))
+      (above, below) = (coloring.at(cell.moved(0, -1)), coloring.at(cell.moved(0, 1)))
+      (left, right) = (coloring.at(cell.moved(-1, 0)), coloring.at(cell.moved(1, 0)))
       if above == below and left == right and above != left { straight_count += 1 }
     }
   }
