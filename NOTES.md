@@ -14,3 +14,12 @@
 5. I can finish a puzzle by the reasoning of its level, without guessing.
 6. The sheet shows the puzzle's dots and no more, and the key shows that puzzle's answer.
 7. The same seed and options give me the same puzzle again.
+
+## Other rules
+- Each clay has at least a quarter of the border's cells, so that neither frames the other.
+- A puzzle may have dots of only one color, if those are enough.
+- With one seed, each level has a different answer, and so does a beginner's puzzle with the border
+  tip. Above that level, the tip changes only the sheet.
+- A seed is 0 to 4,294,967,295. One that's chosen at random is 1 to 999,999.
+- If 200 colorings in a row give too easy a puzzle, the program says so and exits with 1.
+- The key is saved before the sheet, so a failure can leave a key alone, but never a sheet.
