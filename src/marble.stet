@@ -26,10 +26,15 @@ pub fn wind(shape: Shape, edit rng: Rng) -> Board {
   coloring
 }
 
-// Each clay has a spine along one side, and a tooth in every other row or column.
+// Each clay has a spine along one side, and a tooth in every other row or column. The spines take
+// the longer sides, so that each clay starts with the share of the border that `is_marbled` asks.
 fn combs(shape: Shape, edit rng: Rng) -> Board {
   first: Clay = if rng.chance(0.5) { :dark } else { :light }
-  is_upright = rng.chance(0.5)
+  is_upright = if shape.width == shape.height {
+    rng.chance(0.5)
+  } else {
+    shape.width > shape.height
+  }
 
   // Without this, the clays would only ever meet at every other point of the top edge.
   first_tooth = rng.below(2)

@@ -1,4 +1,5 @@
 import ./board { to_text }
+import ./grid { max_side }
 
 type SmallSide = Int where 2 <= it <= 8
 
@@ -50,4 +51,24 @@ test "the clays meet all along the border, and not just at the corners as the co
   }
 
   expect meetings.size == 6
+}
+
+// If they weren't, every change would be refused, and the answer would be a plain comb.
+test "the combs are an acceptable start on a grid of any shape" {
+  for width in 2..=max_side {
+    for height in 2..=max_side {
+      for seed in 0..8 {
+        var rng = random.new(seed)
+        expect is_marbled(combs(Shape { width, height }, edit rng))
+      }
+    }
+  }
+}
+
+test "a long and narrow grid is wound too" {
+  (width, height) = each((6, 3), (20, 5), (5, 20))
+  shape = Shape { width, height }
+  seed = each(0..4)
+  var rng = random.new(seed), same_rng = random.new(seed)
+  expect wind(shape, edit rng) != combs(shape, edit same_rng)
 }
