@@ -18,8 +18,8 @@
 ## Other rules
 - Each clay has at least a quarter of the border's cells, so that neither frames the other.
 - A puzzle may have dots of only one color, if those are enough.
-- With one seed, each level has a different answer, and so does a beginner's puzzle with the border
-  tip. Above that level, the tip changes only the sheet.
+- With one seed, the levels' answers are unrelated, so one key doesn't spoil another puzzle. The
+  border tip gives a beginner a different puzzle too. Above that level, it changes only the sheet.
 - A seed is 0 to 4,294,967,295. One that's chosen at random is 1 to 999,999.
 - If 200 colorings in a row give too easy a puzzle, the program says so and exits with 1.
 - The key is saved before the sheet, so a failure can leave a key alone, but never a sheet.
