@@ -1,6 +1,7 @@
 // These tests run the real main on a simulated machine.
 import server/scenarios { CommandResult, check_concurrent, read_file, run_command }
-import ./helpers { between }
+import ./board { from_text }
+import ./helpers { between, circles_in }
 
 fn with_tool(scene: fn()) {
   scenarios.run(main, autostart: false, files: [("notes.txt", "glazes")], scene)
@@ -31,10 +32,53 @@ test "with no options it makes a beginner's puzzle, whose number makes it again"
   })
 }
 
+// A puzzle's number is printed in the newsletter, so it has to keep its meaning. If one of these
+// fails, mend the program and not the picture. test/pinned.py pins the largest puzzles.
+const printed: List<(Text, Text)> = [
+  ("--seed 7", "........ .##.oo.. .o..o... .#.o...# oo.o.#o# ..o#..#. #..oo..# ##....#."),
+  (
+    "--seed 7 --explain-border",
+    "........ ..#..... ...oo.oo .o..#... ..#..o.# ..oo.... .....o.. ....o...",
+  ),
+  (
+    "--seed 7 --level intermediate",
+    "#..o.... ..#.##.. ...#..#. ..o#.#.. ...#.#.. .#.#.#.. .....#.# ........",
+  ),
+  (
+    "--seed 7 --level expert",
+    "........ ....#... .o...... oo...... ..o..o.. ......o. ..#..o.. ...o.#..",
+  ),
+  ("--seed 0 --width 9 --height 5", "o.....##o .#.oo..#. ..#.o.#.. .#..o#... ...o..oo."),
+  (
+    "--seed 4294967295 --width 5 --height 9 --explain-border",
+    "#.... ..... o..#. .o#.. ..... .o... o.... ..#.. #....",
+  ),
+  (
+    "--seed 999999 --width 7 --height 6 --level intermediate --explain-border",
+    "o...... ....o.. ..oo..o .o.##.. ......# .......",
+  ),
+  (
+    "--seed 2027 --width 6 --height 7 --level expert",
+    "...... ..oo#. .o.... ..o#.. .##.o. #..... ......",
+  ),
+  // This seed's first coloring gives too easy a puzzle, so it pins the attempts after that.
+  ("--seed 1 --width 5 --level intermediate", "..... .oo#. .##.. #..#. ....."),
+]
+
+test "a printed number and its options make the sheet that they always have" with scenarios {
+  (options, picture) = printed[each(0..printed.size)]
+  dots = from_text(picture)
+  with_tool(() => {
+    svg = read_file(run_command(options).stdout.lines()[0]) else panic("there's no sheet")
+    expect circles_in(between(svg, `<g id="puzzle">`, "</g>"), dots.shape) == dots
+  })
+}
+
 test "an option that's out of range is refused" with scenarios {
   with_tool(() => {
     for option in [
-      "--width 4", "--width 21", "--height 4", "--height 21", "--seed -1", "--level x",
+      "--width 4", "--width 21", "--height 4", "--height 21", "--seed -1", "--seed 4294967296",
+      "--level x",
     ] {
       refusal = run_command(option)
       expect refusal.exit_code == 2 and refusal.stdout == ""

@@ -67,6 +67,10 @@ test "one seed gives each level its own answer" {
   expect Set.of(answers).size == answers.size
 }
 
+test "the border tip gives a beginner another answer" {
+  expect square(6, :beginner, true, 1).answer != square(6, :beginner, false, 1).answer
+}
+
 test "above the beginner's level, the border tip doesn't change the puzzle" {
   level = each(Level.intermediate, Level.expert)
   expect square(6, level, true, 1).dots == square(6, level, false, 1).dots
