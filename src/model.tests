@@ -37,7 +37,7 @@ fn has_solid_block(rows: [List<u8>]) -> Bool {
 }
 
 // Would the color be in several pieces, even if it had all of the empty cells?
-fn is_split(rows: [List<u8>], color: u8) -> Bool {
+pub fn is_split(rows: [List<u8>], color: u8) -> Bool {
   y = rows.find_where(row => row.has(color)) else return false
   var rest = copy rows
   wipe(edit rest, rows[y].find_or_end(color), y, color)

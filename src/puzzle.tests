@@ -1,6 +1,7 @@
 import ./board { from_text, is_empty_cell, to_text }
-import ./grid { Cell, Shape }
+import ./grid { Cell, Shape, Side }
 import ./model { colorings_that_fit }
+import ./reader { Skill, filled_in }
 import ./recipe { Level }
 
 type SmallSide = Int where 5 <= it <= 6
@@ -51,6 +52,47 @@ test "an expert puzzle needs what-ifs, and none forces more than four cells" (se
     expect each.consequences.size <= 4
     expect each.consequences.all(forced => forced.consequences.is_empty())
   }
+}
+
+// The rows of the README's table of levels, each with the skill that it adds.
+table Row      | level: Level  | explains_border: Bool | skill: Skill {
+  beginner     | :beginner     | false                 | :first_three_tips
+  with_border  | :beginner     | true                  | :border_tip
+  intermediate | :intermediate | false                 | :reach
+  expert       | :expert       | false                 | :what_if
+}
+
+fn Row.made(self, width: Side, height: Side, seed: u32) -> Puzzle {
+  shape = Shape { width, height }
+  make(Recipe { shape, level: @level, explains_border: @explains_border, seed })
+}
+
+// Can the plain reader finish the puzzle with the skills of this many rows?
+fn is_finished_by(made: Puzzle, row_count: Int) -> Bool {
+  filled_in(to_text(made.dots), Row.all[..row_count].map(row => row.skill)) == to_text(made.answer)
+}
+
+type MiddlingSide = Int where 5 <= it <= 9
+
+test "a plain reader finishes a puzzle by its level's reasoning, and not by less" (
+  row: Row,
+  width: MiddlingSide,
+  height: MiddlingSide,
+  seed: u32,
+) {
+  made = row.made(width, height, seed)
+  expect is_finished_by(made, Int(row) + 1) and not is_finished_by(made, Int(row))
+}
+
+test "the plain reader agrees at the usual size, the most lopsided and the largest" {
+  set_time_limit(120s)
+  (width, height) = each((8, 8), (20, 5), (5, 20), (20, 20))
+  row = each(Row.all)
+  made = row.made(width, height, 2027)
+  expect not is_finished_by(made, Int(row))
+
+  // Its search for what-ifs takes minutes on the largest grid.
+  if row != :expert or width != 20 or height != 20 { expect is_finished_by(made, Int(row) + 1) }
 }
 
 test "an intermediate puzzle has no dot to spare" (seed: u32) {
