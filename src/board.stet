@@ -25,6 +25,13 @@ pub fn is_open_to(board: Board, cell: Cell, clay: Clay) -> Bool {
   board.shape.has(cell) and board.at(cell) != clay.other()
 }
 
+pub fn with_dot(take board: Board, cell: Cell, clay: Clay) -> Board {
+  require board.shape.has(cell)
+
+  board.set(cell, clay)
+  board
+}
+
 // Is the block at this top left corner all one clay?
 pub fn is_solid(board: Board, corner: Cell) -> Bool {
   is_block_of(board, corner, :dark, :dark) or is_block_of(board, corner, :light, :light)

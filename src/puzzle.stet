@@ -1,6 +1,7 @@
 // Makes a puzzle, by erasing cells from a wound coloring for as long as the solver can restore
 // them.
 import random { Rng }
+import ./beginner { can_follow, is_taught_by }
 import ./board { Board }
 import ./deduction { Deduction, replay }
 import ./grid { Cell }
@@ -9,6 +10,7 @@ import ./meaning { is_answer }
 import ./recipe { Recipe }
 import ./rules { follows_rules }
 import ./solver { Technique, solve }
+import ./tips
 
 pub type Puzzle {
   pub readonly recipe: Recipe,
@@ -34,6 +36,11 @@ pub type Puzzle {
       each.consequences.is_empty()
         and (each.clash is not :crossing(_, _, _, _) or @recipe.explains_border)
     }
+  }
+
+  // A beginner can take every step by a tip that's chosen for the sheet.
+  claim if @recipe.level == :beginner {
+    is_taught_by(tips.shown_for(@recipe), @dots, @deductions, @answer)
   }
 
 // Every coloring that was tried gave too easy a puzzle, as happens if the grid is too small.
@@ -79,8 +86,9 @@ fn erase(take dots: Board, techniques: [Technique], edit rng: Rng) -> Board {
 // This is the only place where a Puzzle is built, and it trusts neither the winding nor the solver.
 fn checked(recipe: Recipe, dots: Board, answer: Board, deductions: [Deduction]) -> Puzzle? {
   if not follows_rules(answer) or replay(dots, deductions) != answer { return none }
-  if recipe.level == :beginner and not deductions.all(each => suits_beginner(each, recipe)) {
-    return none
+  if recipe.level == :beginner {
+    if not deductions.all(each => suits_beginner(each, recipe)) { return none }
+    if not can_follow(tips.shown_for(recipe), dots, deductions, answer) { return none }
   }
 
   Puzzle { recipe, dots, answer, deductions }

@@ -154,6 +154,12 @@ test "the check refuses a what-if for a beginner, even with the border tip" {
   expect checked(Recipe { ..recipe, level: :beginner }, dots, answer, deductions) is none
 }
 
+test "the check refuses a pocket or a bottleneck for a beginner, even with the border tip" {
+  Puzzle { recipe, dots, answer, deductions } = square(6, :intermediate, true, u32(each(1..=4)))
+  expect checked(recipe, dots, answer, deductions) is not none
+  expect checked(Recipe { ..recipe, level: :beginner }, dots, answer, deductions) is none
+}
+
 test "the model agrees at the usual size too" {
   shape = Shape { width: 8, height: 8 }
   made = make(Recipe { shape, level: each(Level.all), explains_border: false, seed: 2027 })

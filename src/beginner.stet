@@ -1,0 +1,139 @@
+// What the sheet's tips say, and the check that a reader who knows only those can finish a puzzle.
+// It judges each step by the board, whatever reason the solver gave for it.
+import ./board { Board, Clay, holds, is_empty_cell, with_dot }
+import ./deduction { Deduction }
+import ./flood { reach }
+import ./grid { Cell }
+import ./meaning { Route, are_joined, leads, touches }
+import ./tips { Tip }
+
+// In a block that has this cell in it, `across` is the clay that's diagonally across from the cell,
+// and `beside` is the clay of the other two.
+spec fn is_in_block(board: Board, cell: Cell, across: Clay, beside: Clay) -> Bool {
+  any far: Cell {
+    (far.x == cell.x - 1 or far.x == cell.x + 1)
+      and (far.y == cell.y - 1 or far.y == cell.y + 1)
+      and holds(board, far, across)
+      and holds(board, Cell { x: far.x, y: cell.y }, beside)
+      and holds(board, Cell { x: cell.x, y: far.y }, beside)
+  }
+}
+
+// No empty cell but `exit` is beside the piece that has `start` in it.
+spec fn has_no_other_exit(board: Board, clay: Clay, start: Cell, exit: Cell) -> Bool {
+  every inside: Cell, next: Cell {
+    if are_joined(board, clay, start, inside) and touches(inside, next) and next != exit {
+      not is_empty_cell(board, next)
+    }
+  }
+}
+
+// "A piece has just one empty cell beside it, and more of its color lies elsewhere."
+spec fn is_last_exit(board: Board, cell: Cell, clay: Clay) -> Bool {
+  any start: Cell, elsewhere: Cell {
+    touches(cell, start)
+      and holds(board, start, clay)
+      and has_no_other_exit(board, clay, start, cell)
+      and holds(board, elsewhere, clay)
+      and not are_joined(board, clay, start, elsewhere)
+  }
+}
+
+// The cell is on the edge between two dots of this clay, and the other clay is the other way round.
+spec fn is_on_stretch(board: Board, cell: Cell, clay: Clay) -> Bool {
+  any from: Cell, to: Cell, avoided: Cell {
+    holds(board, from, clay)
+      and holds(board, to, clay)
+      and holds(board, avoided, clay.other())
+      and board.shape.is_clockwise(from, cell, to)
+      and board.shape.is_clockwise(to, avoided, from)
+  }
+}
+
+// The tip's words tell a reader to put this clay in the cell.
+spec fn tells(tip: Tip, board: Board, cell: Cell, clay: Clay) -> Bool {
+  is_empty_cell(board, cell) and match tip {
+    :block => is_in_block(board, cell, clay.other(), clay.other())
+    :checkerboard => is_in_block(board, cell, clay.other(), clay)
+    :escape => is_last_exit(board, cell, clay)
+    :border => is_on_stretch(board, cell, clay)
+  }
+}
+
+// The steps lead from the board to the answer, and one of the tips tells the reader to take each.
+pub spec fn is_taught_by(known: [Tip], board: Board, steps: [Deduction], answer: Board) -> Bool {
+  if steps.size == 0 { return board == answer }
+  (cell, clay) = (steps[0].cell, steps[0].clay)
+  board.shape.has(cell)
+    and (any tip in known { tells(tip, board, cell, clay) })
+    and is_taught_by(known, with_dot(board, cell, clay), steps[1..], answer)
+}
+
+pub fn can_follow(known: [Tip], dots: Board, steps: [Deduction], answer: Board) -> Bool {
+  claim if result { is_taught_by(known, dots, steps, answer) }
+
+  var filled = dots
+  for at, step in steps {
+    invariant if is_taught_by(known, filled, steps[at..], answer) {
+      is_taught_by(known, dots, steps, answer)
+    }
+
+    if not known.any(tip => applies(tip, filled, step.cell, step.clay)) { return false }
+    filled = with_dot(filled, step.cell, step.clay)
+  }
+
+  filled == answer
+}
+
+fn applies(tip: Tip, board: Board, cell: Cell, clay: Clay) -> Bool {
+  claim if result { tells(tip, board, cell, clay) }
+
+  if not is_empty_cell(board, cell) { return false }
+  match tip {
+    :block => completes_block(board, cell, clay.other(), clay.other())
+    :checkerboard => completes_block(board, cell, clay.other(), clay)
+    :escape => cell.neighbors().any(start => must_leave_by(board, clay, start, cell))
+    :border => joins_border_dots(board, cell, clay)
+  }
+}
+
+fn completes_block(board: Board, cell: Cell, across: Clay, beside: Clay) -> Bool {
+  require board.shape.has(cell)
+  claim if result { is_in_block(board, cell, across, beside) }
+
+  [cell.moved(-1, -1), cell.moved(1, -1), cell.moved(1, 1), cell.moved(-1, 1)].any(far => {
+    holds(board, far, across)
+      and holds(board, Cell { x: far.x, y: cell.y }, beside)
+      and holds(board, Cell { x: cell.x, y: far.y }, beside)
+  })
+}
+
+// Closes the exit, and confirms that the piece can't spread at all, and isn't all of its clay.
+fn must_leave_by(board: Board, clay: Clay, start: Cell, exit: Cell) -> Bool {
+  require is_empty_cell(board, exit)
+  claim if result and touches(exit, start) { is_last_exit(board, exit, clay) }
+
+  if not holds(board, start, clay) { return false }
+  closed = with_dot(board, exit, clay.other())
+  reached = reach(closed, start, clay)
+  prove every route: Route, inside: Cell {
+    if leads(board, clay, route, start, inside) { reached.at(inside) }
+  } by {
+    flood.route_stays_marked(closed, clay, reached, closed, route.cells, route.cells.size - 1)
+  }
+
+  cells = board.shape.cells()
+  cells.all(cell => not reached.at(cell) or holds(board, cell, clay))
+    and cells.any(cell => holds(board, cell, clay) and not reached.at(cell))
+}
+
+fn joins_border_dots(board: Board, cell: Cell, clay: Clay) -> Bool {
+  claim if result { is_on_stretch(board, cell, clay) }
+
+  border = board.shape.border()
+  avoided = border.first_where(each => holds(board, each, clay.other())) else return false
+  own = border.filter(each => holds(board, each, clay))
+  own.any(from => own.any(to => {
+    board.shape.is_clockwise(from, cell, to) and board.shape.is_clockwise(to, avoided, from)
+  }))
+}

@@ -1,0 +1,44 @@
+import ./board { from_text }
+
+// The tips that tell a reader to put the clay in the cell.
+fn tips_for(picture: Str, x: Int, y: Int, clay: Clay) -> List<Tip> {
+  Tip.all.filter(tip => applies(tip, from_text(picture), Cell { x, y }, clay))
+}
+
+test tips_for {
+  "## #.", 1, 1, :light               => [:block]
+  ".o oo", 0, 0, :dark                => [:block]
+  "## #.", 1, 1, :dark                => []
+  "## #o", 1, 1, :light               => []
+  "## #.", 2, 1, :light               => []
+  ".... .#o. .o.. ....", 2, 2, :light => [:checkerboard]
+  ".... .#o. .o.. ....", 2, 2, :dark  => []
+  "#.. o.. ..#", 1, 0, :dark          => [:escape, :border]
+  "##o. #... o... ...#", 1, 1, :dark  => [:escape]
+  "#.. o.. ...", 1, 0, :dark          => []  // There's no more dark to join.
+  "#.. ... ..#", 1, 0, :dark          => []  // The piece has two exits.
+  "..#. #... .... .o..", 0, 0, :dark  => [:border]
+  "..#. #... .... .o..", 3, 3, :dark  => []  // This is the way that passes the light dot.
+  "..#. #... .o.. ....", 0, 0, :dark  => []  // Light doesn't touch the border.
+}
+
+test "no tip explains a pocket or a bottleneck, though both are sound" {
+  (picture, cell, from, to) = each(
+    (".#. #.. ..o", Cell { x: 0, y: 0 }, Cell { x: 2, y: 2 }, Cell { x: 0, y: 0 }),
+    ("#.o.. ..... ..o.#", Cell { x: 2, y: 1 }, Cell { x: 0, y: 0 }, Cell { x: 4, y: 2 }),
+  )
+  steps = [Deduction { cell, clay: :dark, clash: :cut_off(from, to) }]
+  after = deduction.replay(from_text(picture), steps) else panic("it isn't sound")
+  expect not can_follow([:block, :checkerboard, :escape], from_text(picture), steps, after)
+}
+
+test "each step has to follow from a known tip in its turn, and the last has to end at the answer" {
+  corner = Cell { x: 0, y: 0 }
+  first = Deduction { cell: Cell { x: 1, y: 1 }, clay: :light, clash: :solid_block(corner) }
+  second = Deduction { ..first, cell: Cell { x: 2, y: 1 } }
+  (dots, answer) = (from_text("##o #.."), from_text("##o #oo"))
+  expect can_follow([:block, :checkerboard], dots, [first, second], answer)
+  expect not can_follow([:block], dots, [first, second], answer)
+  expect not can_follow([:block, :checkerboard], dots, [second, first], answer)
+  expect not can_follow([:block, :checkerboard], dots, [first], answer)
+}
