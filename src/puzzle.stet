@@ -9,7 +9,7 @@ import ./marble
 import ./meaning { is_answer }
 import ./recipe { Recipe }
 import ./rules { follows_rules }
-import ./solver { Technique, solve }
+import ./solver { Technique, max_consequences, solve }
 import ./tips
 
 pub type Puzzle {
@@ -18,6 +18,9 @@ pub type Puzzle {
   pub readonly answer: Board,
   pub readonly deductions: List<Deduction>,  // These lead from the dots to the answer.
 }
+  // It has the size that was asked for.
+  claim @dots.shape == @recipe.shape
+
   // The answer follows the rules, and fits the dots.
   claim is_answer(@answer, @dots)
 
@@ -28,6 +31,12 @@ pub type Puzzle {
 
   // The deductions are enough to solve it.
   claim replay(@dots, @deductions) == @answer
+
+  // Only an expert needs a what-if. It forces at most four cells, and has no what-if inside it.
+  claim every each in @deductions {
+    each.consequences.size <= (if @recipe.level == :expert { 4 } else { 0 })
+      and every forced in each.consequences { forced.consequences.is_empty() }
+  }
 
   // A beginner needs no what-if, in which a border argument could hide, and needs no border
   // argument unless the recipe explains it.
@@ -85,19 +94,23 @@ fn erase(take dots: Board, techniques: [Technique], edit rng: Rng) -> Board {
 
 // This is the only place where a Puzzle is built, and it trusts neither the winding nor the solver.
 fn checked(recipe: Recipe, dots: Board, answer: Board, deductions: [Deduction]) -> Puzzle? {
+  if dots.shape != recipe.shape { return none }
   if not follows_rules(answer) or replay(dots, deductions) != answer { return none }
-  if recipe.level == :beginner {
-    if not deductions.all(each => suits_beginner(each, recipe)) { return none }
-    if not can_follow(tips.shown_for(recipe), dots, deductions, answer) { return none }
+  if not deductions.all(each => suits_level(each, recipe)) { return none }
+  if recipe.level == :beginner
+      and not can_follow(tips.shown_for(recipe), dots, deductions, answer) {
+    return none
   }
 
   Puzzle { recipe, dots, answer, deductions }
 }
 
-fn suits_beginner(deduction: Deduction, recipe: Recipe) -> Bool {
-  if not deduction.consequences.is_empty() { return false }
-  match deduction.clash {
-    :solid_block(_) | :checkerboard(_) | :cut_off(_, _) => true
-    :crossing(_, _, _, _) => recipe.explains_border
+fn suits_level(deduction: Deduction, recipe: Recipe) -> Bool {
+  forced = deduction.consequences
+  match recipe.level {
+    :beginner =>
+      forced.is_empty() and (deduction.clash is not :crossing(_, _, _, _) or recipe.explains_border)
+    :intermediate => forced.is_empty()
+    :expert => forced.size <= max_consequences and forced.all(each => each.consequences.is_empty())
   }
 }

@@ -154,6 +154,29 @@ test "the check refuses a what-if for a beginner, even with the border tip" {
   expect checked(Recipe { ..recipe, level: :beginner }, dots, answer, deductions) is none
 }
 
+test "the check refuses a what-if for an intermediate puzzle, and a puzzle of another size" {
+  Puzzle { recipe, dots, answer, deductions } = square(6, :expert, false, 1)
+  expect checked(Recipe { ..recipe, level: :intermediate }, dots, answer, deductions) is none
+  wider = Shape { width: 7, height: 6 }
+  expect checked(Recipe { ..recipe, shape: wider }, dots, answer, deductions) is none
+}
+
+test "an expert's what-if may force four cells, but not five, nor hold another what-if" {
+  expert = Recipe {
+    shape: Shape { width: 6, height: 6 },
+    level: :expert,
+    explains_border: false,
+    seed: 1,
+  }
+
+  corner = Cell { x: 0, y: 0 }
+  plain = Deduction { cell: corner, clay: :dark, clash: :solid_block(corner) }
+  what_if = Deduction { ..plain, consequences: [plain] }
+  expect suits_level(Deduction { ..plain, consequences: List.filled(4, plain) }, expert)
+  expect not suits_level(Deduction { ..plain, consequences: List.filled(5, plain) }, expert)
+  expect not suits_level(Deduction { ..plain, consequences: [what_if] }, expert)
+}
+
 test "the check refuses a pocket or a bottleneck for a beginner, even with the border tip" {
   Puzzle { recipe, dots, answer, deductions } = square(6, :intermediate, true, u32(each(1..=4)))
   expect checked(recipe, dots, answer, deductions) is not none

@@ -14,7 +14,7 @@ pub type Technique =
   | what_if       // One clay in a cell would soon force another cell to be both.
 
 // A what-if has to fit in a reader's head, so it's short and uses only the plainer techniques.
-const max_consequences = 4
+pub const max_consequences = 4
 const what_if_techniques: List<Technique> = [:block, :checkerboard, :last_exit, :border]
 
 // Returns deductions that fill the board, or none if the techniques don't get that far. It always
