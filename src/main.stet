@@ -24,7 +24,11 @@ data Options {
 Options is cli.Cli { level as "--level", out as "-o --out FOLDER" }
 
 // The number is printed on the sheet, so a random one is kept short enough to type.
-fn random_seed() -> u32 { u32(1 + Random.below(999_999)) }
+fn random_seed() -> u32 {
+  claim 1 <= result <= 999_999
+
+  u32(1 + Random.below(999_999))
+}
 
 fn recipe_of(options: Options) -> Recipe {
   Recipe {
@@ -41,15 +45,35 @@ fn file_stem(asked: Recipe) -> Text {
   "clays-{asked.level.name}{tip}-{asked.shape.width}x{asked.shape.height}-{asked.seed}"
 }
 
-fn save(made: Puzzle, folder: Path) {
-  stem = file_stem(made.recipe)
-  sheet_path: Path = "{folder}/{stem}-puzzle.svg"
-  key_path: Path = "{folder}/{stem}-key.svg"
+// A sheet is saved only after its own key has been, so a failure can't leave a sheet without one.
+claim before save_sheet(made, folder) {
+  any save_key(keyed, key_folder) returned _ { identical(keyed, made) and key_folder == folder }
+}
 
-  // The key comes first, so that a failure can't leave a sheet without one.
+claim never uses files except [io.make_folders, io.save]
+claim never uses io.save except [save_key, save_sheet]
+
+fn save_key(made: Puzzle, folder: Path) -> Path {
+  claim before io.save(_, contents, is_durable) { contents == key.draw(made).bytes and is_durable }
+  claim if succeeds { io.save returned _ }
+
+  path: Path = "{folder}/{file_stem(made.recipe)}-key.svg"
+  io.save(path, key.draw(made))
+  path
+}
+
+fn save_sheet(made: Puzzle, folder: Path) -> Path {
+  claim before io.save(_, contents, _) { contents == sheet.draw(made).bytes }
+
+  path: Path = "{folder}/{file_stem(made.recipe)}-puzzle.svg"
+  io.save(path, sheet.draw(made))
+  path
+}
+
+fn save(made: Puzzle, folder: Path) {
   io.make_folders(folder)
-  io.save(key_path, key.draw(made))
-  io.save(sheet_path, sheet.draw(made))
+  key_path = save_key(made, folder)
+  sheet_path = save_sheet(made, folder)
   Console.print("{sheet_path}\n{key_path}")
 }
 

@@ -95,6 +95,49 @@ test "a folder that can't be written is reported" with scenarios {
   })
 }
 
+const small_run = "--width 5 --seed 1 -o may"
+const small_sheet = "may/clays-beginner-5x5-1-puzzle.svg"
+const small_key = "may/clays-beginner-5x5-1-key.svg"
+
+fn small_puzzle() -> Puzzle {
+  shape = Shape { width: 5, height: 5 }
+  puzzle.make(Recipe { shape, level: :beginner, explains_border: false, seed: 1 })
+}
+
+test "a file that can't be saved is reported, and leaves no sheet" with scenarios {
+  blocked = each(small_key, small_sheet)
+  scenarios.run(
+    main,
+    autostart: false,
+    files: [("{blocked}/notes.txt", "a folder is in the way")],
+    () => {
+      refusal = run_command(small_run)
+      expect refusal.exit_code == 1 and refusal.stdout == "" and refusal.stderr.contains(blocked)
+      expect read_file(small_sheet) is none
+      expect read_file(small_key)
+        == if blocked == small_key { none } else { key.draw(small_puzzle()) }
+    },
+  )
+}
+
+test "a kill, a power loss or a failing disk never leaves a sheet without its key" with scenarios {
+  made = small_puzzle()
+  (whole_sheet, whole_key) = (sheet.draw(made), key.draw(made))
+  with_tool(() => {
+    outcome = simulate(() => run_command(small_run))
+    left = (read_file(small_key), read_file(small_sheet))
+    if outcome.exit_code == 0 or left.1 is not none {
+      expect left.0 == whole_key and left.1 == whole_sheet
+    } else {
+      expect left.0 is none or left.0 == whole_key
+    }
+
+    // Running it again finishes the work.
+    expect run_command(small_run).exit_code == 0
+    expect read_file(small_key) == whole_key and read_file(small_sheet) == whole_sheet
+  })
+}
+
 test "two runs at once can share a new folder" with scenarios {
   with_tool(() => check_concurrent("--width 5 --seed 1 -o new", "--width 5 --seed 2 -o new"))
 }
