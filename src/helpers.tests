@@ -1,3 +1,4 @@
+import random
 import ./board { Board, Clay }
 import ./grid { Cell, Grid, Shape }
 
@@ -9,6 +10,23 @@ pub fn coloring_of(shape: Shape, bits: Int) -> Board {
   }
 
   coloring
+}
+
+// Dots that are dark, light or missing at random. They needn't have an answer.
+pub fn scattered_dots(shape: Shape) -> Board {
+  var rng = random.new(shape.width * 100 + shape.height), dots = Grid.filled<Clay?>(shape, none)
+  for cell in shape.cells() {
+    if rng.chance(0.6) {
+      dots.set(cell, if rng.chance(0.5) { :dark } else { :light })
+    }
+  }
+
+  dots
+}
+
+// Every size that the command accepts.
+pub fn all_shapes() -> List<Shape> {
+  List.filled_by(16 * 16, at => Shape { width: 5 + at % 16, height: 5 + at / 16 })
 }
 
 // The text between the first `before` and the next `after`.
@@ -32,6 +50,7 @@ pub fn circles_in(svg: Str, shape: Shape) -> Board {
     y = (number_in(circle, "cy") - number_in(outline, "y")) / cell_size - 0.5
     if x != x.round() or y != y.round() { panic("a dot is off center") }
     cell = Cell { x: x.to_int() else panic("x is huge"), y: y.to_int() else panic("y is huge") }
+    if dots.at(cell) is not none { panic("a cell has two dots") }
     dots.set(cell, if is_dark_color(between(circle, " fill=\"", "\"")) { :dark } else { :light })
   }
 

@@ -3,6 +3,7 @@ import markup
 import ./board { Board, Clay }
 import ./page { Frame }
 import ./puzzle { Puzzle }
+import ./recipe { Recipe }
 import ./solver
 import ./tips { Tip }
 
@@ -18,19 +19,22 @@ const tip_width = (page.width - 2 * page.margin) / 2
 const tip_height = 100
 const example_side = 72
 
-pub fn draw(made: Puzzle) -> Text {
-  frame = page.main_frame(made.dots.shape)
+pub fn draw(made: Puzzle) -> Text { draw_page(made.recipe, made.dots) }
+
+// This never sees the answer, so it can't give any of it away.
+fn draw_page(recipe: Recipe, dots: Board) -> Text {
+  frame = page.main_frame(dots.shape)
   rules_top = frame.bottom() + 38
   rules_bottom = rules_top + rules.lines().size * line_height
-  shown = tips.shown_for(made.recipe)
+  shown = tips.shown_for(recipe)
   body: Html = """
-    <g id="puzzle">{draw_grid(frame, made.dots)}</g>
+    <g id="puzzle">{draw_grid(frame, dots)}</g>
     <g font-size="16" text-anchor="middle">{draw_lines(rules.lines(), page.width / 2, rules_top, line_height)}</g>
     {draw_tips(shown, rules_bottom)}
     """
 
   height = rules_bottom + shown.size.ceil_div(2) * tip_height + 12
-  page.document("Two Clays, Two Pieces", made.recipe, height, body)
+  page.document("Two Clays, Two Pieces", recipe, height, body)
 }
 
 // Lays the tips out in rows of two. One that's left over is centered.
