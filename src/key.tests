@@ -2,7 +2,7 @@ import vectors { vec2 }
 import ./grid { Shape }
 import ./helpers { between, circles_in, is_dark_color, number_in }
 import ./puzzle
-import ./recipe { Recipe }
+import ./recipe { Level, Recipe }
 
 // Reads a path of Bézier curves back, as a polygon with several points on each curve.
 fn flatten(path: Str) -> List<Point> {
@@ -48,12 +48,8 @@ fn made_of(width: SmallSide, height: SmallSide, seed: u32) -> Puzzle {
   puzzle.make(Recipe { shape, level: :beginner, explains_border: false, seed })
 }
 
-test "the middle of each cell, and a good way toward each side, shows the answer's clay" (
-  width: SmallSide,
-  height: SmallSide,
-  seed: u32,
-) {
-  made = made_of(width, height, seed)
+// This reads the outline alone. test/painted.py looks at what's painted over it.
+fn expect_answer_in_outline(made: Puzzle) {
   svg = draw(made)
   slab = between(svg, `<g id="light-clay"`, "</g>")
   dark_clay = between(svg, `<path id="dark-clay"`, ">")
@@ -62,13 +58,28 @@ test "the middle of each cell, and a good way toward each side, shows the answer
 
   polygon = flatten(between(dark_clay, ` d="`, `"`))
   origin = vec2(number_in(slab, "x"), number_in(slab, "y"))
-  cell_size = number_in(slab, "width") / F64(width)
+  cell_size = number_in(slab, "width") / F64(made.answer.shape.width)
   for cell in made.answer.shape.cells() {
     for (across, down) in [(0.5, 0.5), (0.1, 0.5), (0.9, 0.5), (0.5, 0.1), (0.5, 0.9)] {
       point = origin + vec2(F64(cell.x) + across, F64(cell.y) + down).scale(cell_size)
       expect is_inside(polygon, point) == (made.answer.at(cell) == :dark)
     }
   }
+}
+
+test "the middle of each cell, and a good way toward each side, shows the answer's clay" (
+  width: SmallSide,
+  height: SmallSide,
+  seed: u32,
+) {
+  expect_answer_in_outline(made_of(width, height, seed))
+}
+
+test "the outline shows the answer on large grids, and at the other levels" {
+  (level, width, height) =
+    each((Level.beginner, 20, 20), (Level.intermediate, 20, 5), (Level.expert, 5, 20))
+  shape = Shape { width, height }
+  expect_answer_in_outline(puzzle.make(Recipe { shape, level, explains_border: true, seed: 1 }))
 }
 
 test "the key marks the dots that were given, and names its puzzle" (seed: u32) {

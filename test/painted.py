@@ -1,0 +1,116 @@
+#!/usr/bin/env python3
+"""Looks at the pixels of keys, with all of their streaks and clips painted."""
+from xml.etree import ElementTree
+
+from browser import paint
+from drawings import SVG, dots_on, make
+
+
+def count_pieces(rows, shade):
+    left = {(x, y) for y, row in enumerate(rows) for x, each in enumerate(row) if each == shade}
+    count = 0
+    while left:
+        count += 1
+        waiting = [left.pop()]
+        while waiting:
+            x, y = waiting.pop()
+            for beside in (x - 1, y), (x + 1, y), (x, y - 1), (x, y + 1):
+                if beside in left:
+                    left.remove(beside)
+                    waiting.append(beside)
+    return count
+
+
+def cells_of(rows):
+    return [(x, y) for y, row in enumerate(rows) for x in range(len(row))]
+
+
+class PaintedGrid:
+    """The pixels of a grid that fills this SVG rectangle. Places are in cells, from its top left."""
+
+    def __init__(self, picture, frame, columns):
+        left, top, width, height = (int(frame.get(name)) for name in ("x", "y", "width", "height"))
+        assert left >= 0 and top >= 0, "a grid is off the page"
+        assert left + width <= len(picture[0]) and top + height <= len(picture), "a grid is cut off"
+        self.pixels = [list(row[left : left + width]) for row in picture[top : top + height]]
+        self.cell_size = width // columns
+        around = [row[left - 5 : left + width + 5] for row in picture[top - 5 : top + height + 5]]
+        edge = around[0] + around[-1] + "".join(row[0] + row[-1] for row in around)
+        assert set(edge) == {"."}, "paint spills out of a grid, or something runs into it"
+
+    def center(self, x, y):
+        return self.pixels[int((y + 0.5) * self.cell_size)][int((x + 0.5) * self.cell_size)]
+
+    def span(self, start, end):
+        return range(round(start * self.cell_size), round(end * self.cell_size))
+
+    def shades(self, left, top, right, bottom):
+        return {self.pixels[y][x] for y in self.span(top, bottom) for x in self.span(left, right)}
+
+    def cover(self, left, top, right, bottom, shade):
+        for y in self.span(top, bottom):
+            for x in self.span(left, right):
+                self.pixels[y][x] = shade
+
+
+def check_answer(answer, dots):
+    """Only one coloring follows the rules and fits the dots, so this needs no word from the maker."""
+    assert set("".join(answer)) == {"#", "o"}, "a cell is bare"
+    assert all(dots[y][x] in (".", answer[y][x]) for x, y in cells_of(dots)), "a dot is ignored"
+    assert count_pieces(answer, "#") == count_pieces(answer, "o") == 1, "a clay is split"
+    for x, y in cells_of([row[1:] for row in answer[1:]]):
+        assert len(set(answer[y][x : x + 2] + answer[y + 1][x : x + 2])) == 2, "a block is solid"
+    border = answer[0] + answer[-1] + "".join(row[0] + row[-1] for row in answer[1:-1])
+    assert len(border) <= 4 * border.count("#") <= 3 * len(border), "one clay frames the other"
+
+
+def check_key(key, picture, dots):
+    width, height = len(dots[0]), len(dots)
+    frame = ElementTree.parse(key).find(f".//{SVG}g[@id='light-clay']/{SVG}rect")
+    slab = PaintedGrid(picture, frame, width)
+    answer = ["".join(slab.center(x, y) for x in range(width)) for y in range(height)]
+    check_answer(answer, dots)
+
+    # Just the given dots have rings. They're covered once they've been seen.
+    for x, y in cells_of(dots):
+        middle = (x + 0.3, y + 0.3, x + 0.7, y + 0.7)
+        assert (len(slab.shades(*middle)) > 1) == (dots[y][x] != "."), f"the ring at {x}, {y}"
+        slab.cover(*middle, answer[y][x])
+
+    # A cell's clay fills its middle and nears each side, and a join is over half a cell wide. The
+    # seam rounds the corners, and where it turns to meet the edge it strays a tenth of a cell.
+    for x, y in cells_of(answer):
+        clay = answer[y][x]
+        boxes = [(0.22, 0.22, 0.78, 0.78), (0.15, 0.45, 0.85, 0.55), (0.45, 0.15, 0.55, 0.85)]
+        if x + 1 < width and answer[y][x + 1] == clay:
+            boxes.append((0.5, 0.22, 1.5, 0.78))
+        if y + 1 < height and answer[y + 1][x] == clay:
+            boxes.append((0.22, 0.5, 0.78, 1.5))
+        for left, top, right, bottom in boxes:
+            shades = slab.shades(x + left, y + top, x + right, y + bottom)
+            assert shades == {clay}, f"the clay at {x}, {y}"
+
+    # Inside the slab's outline, no streak or speck looks like a third piece.
+    for x, left in (0, 0), (width - 1, width - 0.3):
+        for y, top in (0, 0), (height - 1, height - 0.3):
+            slab.cover(left, top, left + 0.3, top + 0.3, answer[y][x])
+    inside = [row[2:-2] for row in slab.pixels[2:-2]]
+    assert [count_pieces(inside, shade) for shade in "#o."] == [1, 1, 0], "there's a stray piece"
+
+
+LEVELS = ["beginner", "beginner --explain-border", "intermediate", "expert"]
+
+# Each level has the smallest, usual, largest and most lopsided sizes. The longer side sets the size
+# of a cell, so each other length comes once too.
+SIZES = [(5, 5), (8, 8), (20, 20), (20, 5), (5, 20)]
+RECIPES = [(level, *size) for level in LEVELS for size in SIZES]
+RECIPES += [(LEVELS[side % 4], side, side - 3) for side in range(9, 20)]
+
+made = [
+    make(f"--level {level} --width {width} --height {height} --seed {seed}")
+    for seed, (level, width, height) in enumerate(RECIPES)
+]
+pictures = paint([key for _, key in made])
+for sheet, key in made:
+    print(key, flush=True)
+    check_key(key, pictures[key], dots_on(sheet))
