@@ -14,15 +14,18 @@ def make(options):
     return sheet, key
 
 
-def dots_on(sheet):
-    """The sheet's rows, with # for a dark dot, o for a light one and . for an empty cell."""
-    width, height = map(int, re.search(r"(\d+)x(\d+)", sheet).groups())
-    puzzle = ElementTree.parse(sheet).find(SVG + "g[@id='puzzle']")
-    frame = puzzle.find(SVG + "rect")
-    cell_size = int(frame.get("width")) // width
-    rows = [["."] * width for _ in range(height)]
-    for dot in puzzle.iter(SVG + "circle"):
+def dots_in(group, columns):
+    """The rows of a drawn grid, with # for a dark dot, o for a light one and . for an empty cell."""
+    frame = group.find(SVG + "rect")
+    cell_size = int(frame.get("width")) // columns
+    rows = [["."] * columns for _ in range(int(frame.get("height")) // cell_size)]
+    for dot in group.iter(SVG + "circle"):
         x = (int(dot.get("cx")) - int(frame.get("x"))) // cell_size
         y = (int(dot.get("cy")) - int(frame.get("y"))) // cell_size
         rows[y][x] = "#" if dot.get("fill") < "#800000" else "o"
     return ["".join(row) for row in rows]
+
+
+def dots_on(sheet):
+    columns = int(re.search(r"(\d+)x\d+", sheet)[1])
+    return dots_in(ElementTree.parse(sheet).find(SVG + "g[@id='puzzle']"), columns)

@@ -1,9 +1,9 @@
 #!/usr/bin/env python3
-"""Looks at the pixels of keys, with all of their streaks and clips painted."""
+"""Looks at the pixels of sheets and keys, with everything painted that could cover something."""
 from xml.etree import ElementTree
 
 from browser import paint
-from drawings import SVG, dots_on, make
+from drawings import SVG, dots_in, dots_on, make
 
 
 def count_pieces(rows, shade):
@@ -98,7 +98,44 @@ def check_key(key, picture, dots):
     assert [count_pieces(inside, shade) for shade in "#o."] == [1, 1, 0], "there's a stray piece"
 
 
-LEVELS = ["beginner", "beginner --explain-border", "intermediate", "expert"]
+def check_grid(group, picture):
+    """Each of the group's dots can be seen, and its other cells are left for the reader."""
+    columns = group.findall(SVG + "path")[-1].get("d").count("v") + 1
+    dots = dots_in(group, columns)
+    grid = PaintedGrid(picture, group.find(SVG + "rect"), columns)
+    for x, y in cells_of(dots):
+        assert grid.shades(x + 0.35, y + 0.35, x + 0.65, y + 0.65) == {dots[y][x]}, f"{x}, {y}"
+        if dots[y][x] == "o":
+            assert "#" in grid.shades(x + 0.1, y + 0.4, x + 0.5, y + 0.6), "a dot has no outline"
+
+
+def check_sheet(sheet, picture, tip_count):
+    svg = ElementTree.parse(sheet)
+    tips = svg.findall(SVG + "g[@class='tip']")
+    assert len(tips) == tip_count
+    for group in [svg.find(SVG + "g[@id='puzzle']"), *tips]:
+        check_grid(group, picture)
+
+    # Fonts differ, so this takes a letter to be at least 4 wide and 9 high. Each line of a tip has
+    # ink all along it, and a place of its own.
+    taken = set()
+    for line in (line for tip in tips for line in tip.iter(SVG + "text")):
+        left, baseline = int(line.get("x")), int(line.get("y"))
+        assert baseline + 3 < len(picture), f"this is cut off: {line.text}"
+        for start in range(left, left + 4 * len(line.text), 20):
+            patch = {(x, y) for x in range(start, start + 20) for y in range(baseline - 9, baseline)}
+            assert {picture[y][x] for x, y in patch} >= {"#", "."}, f"this is hidden: {line.text}"
+            assert taken.isdisjoint(patch), f"this overlaps another line: {line.text}"
+            taken |= patch
+
+
+TIP_COUNTS = {
+    "beginner": 3,
+    "beginner --explain-border": 4,
+    "intermediate": 0,
+    "expert --explain-border": 1,
+}
+LEVELS = list(TIP_COUNTS)
 
 # Each level has the smallest, usual, largest and most lopsided sizes. The longer side sets the size
 # of a cell, so each other length comes once too.
@@ -110,7 +147,8 @@ made = [
     make(f"--level {level} --width {width} --height {height} --seed {seed}")
     for seed, (level, width, height) in enumerate(RECIPES)
 ]
-pictures = paint([key for _, key in made])
-for sheet, key in made:
-    print(key, flush=True)
+pictures = paint([path for paths in made for path in paths])
+for (level, _, _), (sheet, key) in zip(RECIPES, made):
+    print(sheet, flush=True)
+    check_sheet(sheet, pictures[sheet], TIP_COUNTS[level])
     check_key(key, pictures[key], dots_on(sheet))
