@@ -77,11 +77,7 @@ pub fn can_follow(known: [Tip], dots: Board, steps: [Deduction], answer: Board) 
   claim if result { is_taught_by(known, dots, steps, answer) }
 
   var filled = dots
-  for at, step in steps {
-    invariant if is_taught_by(known, filled, steps[at..], answer) {
-      is_taught_by(known, dots, steps, answer)
-    }
-
+  for step in steps {
     if not known.any(tip => applies(tip, filled, step.cell, step.clay)) { return false }
     filled = with_dot(filled, step.cell, step.clay)
   }
