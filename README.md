@@ -30,7 +30,8 @@ the border tip to a sheet of any level.
 ## How it works
 src/marble.stet kneads two combs into a winding answer, and src/puzzle.stet erases its cells for as
 long as src/solver.stet can restore them. The solver isn't trusted: src/deduction.stet replays each
-of its deductions. src/meaning.stet says what the rules mean, for the proofs.
+of its deductions, and src/beginner.stet checks a beginner's against the sheet's tips. For the
+proofs, src/meaning.stet says what the rules mean, and src/beginner.stet what the tips do.
 
 ## What's proved, checked and tested
 **Checked on every run, by a check that's proved.** The program stops without saving if a puzzle
@@ -38,16 +39,35 @@ fails the check, and it's proved of any puzzle that passes that:
 - In its answer, each color is one piece, and no two-by-two block is all one color.
 - The answer fits the dots, and no other coloring does. This includes proofs that the checkerboard
   and border arguments hold on every grid (src/topology.stet).
-- If it's a beginner's, it can be solved with no what-if, and with no border argument unless the
-  border is among the tips that are chosen for its sheet. Drawing the tips is only tested.
+- If it's a beginner's, it can be finished a cell at a time, each by one of the tips that are chosen
+  for its sheet. So it needs no pocket, bottleneck or what-if, and no border argument unless that
+  tip is chosen. Drawing the tips is only tested.
+- If it's intermediate, it needs no what-if. An expert's what-ifs force at most four cells each, and
+  none has another inside it.
+
+**Proved:**
+- A reader who follows a tip never puts a wrong dot. This is about the tips as src/beginner.stet
+  states them. Nothing but reading shows that their English says the same.
+- A sheet is saved only after the key of the same puzzle has been saved, and the program saves
+  nothing but sheets and keys. What the drawings show, and the files' names, are only tested.
 
 **Only tested:**
-- That a puzzle is found at all, and passes the check.
-- The rest of what each level needs and doesn't need, such as that a beginner's escape routes are
-  all of the simple kind that the sheet explains.
-- That the sheet shows just the dots, and that the key's shapes cover the right cells. The tests
-  read both back from the SVG.
-- That a seed makes the same puzzle again, and the options, file names and exit codes.
+- That a puzzle is found at all, has the size that the options ask for, and passes the check.
+- That a puzzle is too hard for the rows above its own in the table of levels, and that an
+  intermediate or an expert one needs just the kinds of reasoning in the table. A plain reader
+  (src/reader.tests) tries each level at up to 20 × 20, except that it's too slow to finish an
+  expert puzzle of that size.
+- That each color has a quarter of the border.
+- That the sheet shows just the dots, and each tip's words and worked example. The tests read these
+  back from the SVG at all 256 sizes.
+- That the key shows the answer, with every join in sight and no stray piece, and that nothing hides
+  a dot or a tip on the sheet. test/painted.py looks at the pixels of 31 puzzles of up to 20 × 20 in
+  Chromium, and is skipped if there's no Chromium. The key's outline is read from the SVG as well.
+- That a number keeps its puzzle. 27 are pinned, at every level and from 5 × 5 to 20 × 20.
+- That a kill, a power loss or a failing disk leaves no part of a file, and no sheet without its
+  key.
+- The options, file names and exit codes. No test gets the command itself to give up on finding a
+  puzzle, since that's only been seen on grids that are too small to ask for.
 
-The tests also count the answers to puzzles of up to 8 × 8 by a plain search, which shares no code
-with the program.
+The tests also count the answers to puzzles of up to 8 × 8 by a plain search. Neither that nor the
+plain reader shares any code with the program.
