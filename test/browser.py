@@ -50,8 +50,8 @@ def paint(paths):
     flags = ["--headless", "--no-sandbox", "--disable-gpu", "--user-data-dir=profile", "--dump-dom"]
     command = [chromium(), *flags, Path("page.html").resolve().as_uri()]
     dump = subprocess.run(command, capture_output=True, text=True, check=True, timeout=300).stdout
-    pictures = {}
-    for path, width, encoded in zip(paths, widths, re.findall(r"<p>([\w+/=]+)<", dump), strict=True):
+    pictures, paragraphs = {}, re.findall(r"<p>([\w+/=]+)</p>", dump)
+    for path, width, encoded in zip(paths, widths, paragraphs, strict=True):
         shades = base64.b64decode(encoded).translate(SHADES).decode()
         pictures[path] = [shades[at : at + width] for at in range(0, len(shades), width)]
     return pictures

@@ -15,7 +15,7 @@ def make(options):
 
 
 def dots_in(group, columns):
-    """The rows of a drawn grid, with # for a dark dot, o for a light one and . for an empty cell."""
+    """A drawn grid's rows, with # for a dark dot, o for a light one and . for an empty cell."""
     frame = group.find(SVG + "rect")
     cell_size = int(frame.get("width")) // columns
     rows = [["."] * columns for _ in range(int(frame.get("height")) // cell_size)]

@@ -1,5 +1,6 @@
 #!/usr/bin/env python3
 """Looks at the pixels of sheets and keys, with everything painted that could cover something."""
+from itertools import product
 from xml.etree import ElementTree
 
 from browser import paint
@@ -26,7 +27,7 @@ def cells_of(rows):
 
 
 class PaintedGrid:
-    """The pixels of a grid that fills this SVG rectangle. Places are in cells, from its top left."""
+    """The pixels of the grid in an SVG rectangle. Places are in cells, from its top left."""
 
     def __init__(self, picture, frame, columns):
         left, top, width, height = (int(frame.get(name)) for name in ("x", "y", "width", "height"))
@@ -54,7 +55,7 @@ class PaintedGrid:
 
 
 def check_answer(answer, dots):
-    """Only one coloring follows the rules and fits the dots, so this needs no word from the maker."""
+    """Only one coloring follows the rules and fits the dots, so one that passes is the answer."""
     assert set("".join(answer)) == {"#", "o"}, "a cell is bare"
     assert all(dots[y][x] in (".", answer[y][x]) for x, y in cells_of(dots)), "a dot is ignored"
     assert count_pieces(answer, "#") == count_pieces(answer, "o") == 1, "a clay is split"
@@ -123,7 +124,7 @@ def check_sheet(sheet, picture, tip_count):
         left, baseline = int(line.get("x")), int(line.get("y"))
         assert baseline + 3 < len(picture), f"this is cut off: {line.text}"
         for start in range(left, left + 4 * len(line.text), 20):
-            patch = {(x, y) for x in range(start, start + 20) for y in range(baseline - 9, baseline)}
+            patch = set(product(range(start, start + 20), range(baseline - 9, baseline)))
             assert {picture[y][x] for x, y in patch} >= {"#", "."}, f"this is hidden: {line.text}"
             assert taken.isdisjoint(patch), f"this overlaps another line: {line.text}"
             taken |= patch
