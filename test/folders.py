@@ -48,3 +48,7 @@ for working in WORKING_FOLDERS:
 for options in ["-o", "far"], ["-ofar"], ["--out=far"], ["--out", "near", "--out", "far"]:
     top = new_tree()
     check(top, f"{top}/home", "far", options)
+
+# A name needn't be UTF-8. This one is "café" in Latin-1.
+top, out = new_tree(), os.fsdecode(b"caf\xe9")
+check(top, top, out, ["--out", out])
