@@ -2,6 +2,7 @@
 // ports.
 import cli
 import io
+import system
 import ./grid { Shape, max_side }
 import ./key
 import ./puzzle { Puzzle }
@@ -74,7 +75,7 @@ fn save(made: Puzzle, folder: Path) {
   io.make_folders(folder)
   key_path = save_key(made, folder)
   sheet_path = save_sheet(made, folder)
-  Console.print("{sheet_path}\n{key_path}")
+  Stdout.write(system.raw_name_bytes("{sheet_path}\n{key_path}\n"))
 }
 
 fn main() -> u8 {
