@@ -1,7 +1,6 @@
 #!/usr/bin/env python3
 """Looks at the pixels of sheets and keys, with everything painted that could cover something."""
 from itertools import product
-from pathlib import Path
 from xml.etree import ElementTree
 
 from browser import paint
@@ -154,9 +153,3 @@ for (level, _, _), (sheet, key) in zip(RECIPES, made):
     print(sheet, flush=True)
     check_sheet(sheet, pictures[sheet], TIP_COUNTS[level])
     check_key(key, pictures[key], dots_on(sheet))
-
-# A machine with neither of the sheet's named fonts falls back on its own serif, which may be wider.
-sheet, _ = make("--seed 7 --explain-border")
-wide = Path(sheet).read_text().replace("Georgia, 'Liberation Serif', serif", "DejaVu Serif")
-Path("wide.svg").write_text(wide)
-check_sheet("wide.svg", paint(["wide.svg"])["wide.svg"], 4)

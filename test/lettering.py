@@ -1,0 +1,41 @@
+#!/usr/bin/env python3
+"""Every line on a sheet or a key has room to itself, in whichever font a reader's machine picks.
+
+The last choice is the machine's own serif. On Linux that's usually DejaVu Serif, which is very
+wide. Chromium uses its default font in place of one that isn't installed.
+"""
+from itertools import combinations, product
+from xml.etree import ElementTree
+
+from browser import measure
+from drawings import SVG, make
+
+FONTS = ["Georgia", "Liberation Serif", "DejaVu Serif"]
+LEVELS = ["beginner", "intermediate", "expert"]
+SIZES = ["--width 5", "--width 10", "--width 20 --height 5", "--width 5 --height 20"]
+GAP = 8  # 2 mm, beside each line and inside the page's edge
+
+
+def check(path, font, parts):
+    svg = ElementTree.parse(path).getroot()
+    _, _, width, height = map(int, svg.get("viewBox").split())
+    assert len(parts) > len(svg.findall(f".//{SVG}text")), f"{path} wasn't all measured"
+    for name, left, top, right, bottom in parts:
+        is_on_page = min(left, top, width - right, height - bottom) >= GAP
+        assert is_on_page, f"{path} in {font}: {name!r} is at the edge of the page"
+
+    for one, other in combinations(parts, 2):
+        across = max(one[1], other[1]) - min(one[3], other[3])
+        down = max(one[2], other[2]) - min(one[4], other[4])
+        assert across >= GAP or down >= 0, f"{path} in {font}: {one[0]!r} runs into {other[0]!r}"
+
+
+# The largest seed makes the longest caption.
+paths = [
+    path
+    for level, tip, size in product(LEVELS, ["", "--explain-border"], SIZES)
+    for path in make(f"--level {level} {tip} {size} --seed 4294967295")
+]
+for font in FONTS:
+    for path, parts in measure(paths, font).items():
+        check(path, font, parts)
