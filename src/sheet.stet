@@ -16,7 +16,7 @@ const rules = """
 
 const line_height = 22
 const tip_width = (page.width - 2 * page.margin) / 2
-const tip_height = 100
+const tip_height = 108
 const example_side = 72
 
 pub fn draw(made: Puzzle) -> Text { draw_page(made.recipe, made.dots) }

@@ -11,29 +11,33 @@ pub table Tip  | technique: Technique | title: Str          | example: Str      
   border       | :border              | "Around the border" | "..#. .... #... ...o" | border_words
 }
 
+// The lines are short enough for DejaVu Serif, which a machine without the page's fonts may use.
 const block_words = """
-  If three cells of a two-by-two block
-  are one color, the fourth cell must be
-  the other color.
+  If three cells of a two-by-two
+  block are one color, the fourth
+  cell must be the other color.
   """
 
 const checkerboard_words = """
-  A block can’t be dark on one diagonal
-  and light on the other. Joining one pair
-  would wall the other pair apart.
+  A block can’t be dark on one
+  diagonal and light on the other.
+  Joining one pair would wall the
+  other pair apart.
   """
 
 const escape_words = """
-  If a piece has just one empty cell
-  beside it, and more of its color lies
-  elsewhere, it must grow into that cell.
+  If a piece has just one empty
+  cell beside it, and more of its
+  color lies elsewhere, it must
+  grow into that cell.
   """
 
 const border_words = """
-  Once both colors touch the border, each
-  takes one unbroken stretch of it. So join
-  two border dots of one color along the
-  edge, the way that avoids the other color.
+  Once both colors touch the border,
+  each takes one unbroken stretch
+  of it. So join two border dots of
+  one color along the edge, the way
+  that avoids the other color.
   """
 
 // A beginner is told every technique that the puzzle may need. Others get only what was asked for.
