@@ -1,7 +1,7 @@
 import ./board { from_text, is_empty_cell, to_text }
 import ./grid { Cell, Shape, Side }
 import ./model { colorings_that_fit }
-import ./reader { Skill, filled_in }
+import ./reader { Skill, filled_in, filled_in_with_hints }
 import ./recipe { Level }
 
 type SmallSide = Int where 5 <= it <= 6
@@ -91,8 +91,13 @@ test "the plain reader agrees at the usual size, the most lopsided and the large
   made = row.made(width, height, 2027)
   expect not is_finished_by(made, Int(row))
 
-  // Its search for what-ifs takes minutes on the largest grid.
-  if row != :expert or width != 20 or height != 20 { expect is_finished_by(made, Int(row) + 1) }
+  if row == :expert and width == 20 and height == 20 {
+    what_ifs = made.deductions.filter(step => not step.consequences.is_empty())
+    hints = what_ifs.map(step => (step.cell.x, step.cell.y))
+    expect filled_in_with_hints(to_text(made.dots), hints) == to_text(made.answer)
+  } else {
+    expect is_finished_by(made, Int(row) + 1)
+  }
 }
 
 test "an intermediate puzzle has no dot to spare" (seed: u32) {

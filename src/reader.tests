@@ -13,8 +13,26 @@ data Mark { x: Int, y: Int, color: u8 }
 pub fn filled_in(dots: Str, skills: [Skill]) -> Text {
   var rows = dots.words().map(row => copy row.bytes)
   while fill_by_easiest(edit rows, skills) {}
-  rows.map(row => "{row.utf8_lossy()}\n").join("")
+  picture_of(rows)
 }
+
+// The same with every skill, but it only tries a what-if at each of these cells in turn. A search
+// for what-ifs takes minutes on the largest grid. A bad hint can only leave cells empty.
+pub fn filled_in_with_hints(dots: Str, hints: [(Int, Int)]) -> Text {
+  plainer: List<Skill> = [:first_three_tips, :border_tip, :reach]
+  var rows = dots.words().map(row => copy row.bytes)
+  for (x, y) in hints {
+    while fill_by_easiest(edit rows, plainer) {}
+    hinted = possible_marks(rows).filter(mark => mark.x == x and mark.y == y)
+    if hinted.first_where(mark => is_forced(rows, mark, :what_if)) is some(mark) {
+      rows[y][x] = mark.color
+    }
+  }
+
+  filled_in(picture_of(rows), plainer)
+}
+
+fn picture_of(rows: Rows) -> Text { rows.map(row => "{row.utf8_lossy()}\n").join("") }
 
 // Returns false if no skill fills a cell.
 fn fill_by_easiest(edit rows: Rows, skills: [Skill]) -> Bool {
@@ -138,4 +156,8 @@ test after {
   :reach, ".#. #.. ..o"                  => "##. #.. ..o"
   :what_if, "#.o #.#"                    => "#oo ###"
   :what_if, "... ... ..."                => "... ... ..."
+}
+
+test "a hint fills no cell that a what-if doesn't" {
+  expect filled_in_with_hints("... ... ...", [(0, 0), (1, 1)]) == "...\n...\n...\n"
 }
