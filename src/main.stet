@@ -78,10 +78,15 @@ fn save(made: Puzzle, folder: Path) {
   Stdout.write(system.raw_name_bytes("{sheet_path}\n{key_path}\n"))
 }
 
+// Returns the exit code.
+fn make_and_save(asked: Recipe, folder: Path) -> u8 {
+  made = puzzle.make(asked) catch e { return io.report(1, "two-clays: {e}") }
+  save(made, folder) catch e { return io.report(1, "two-clays: {e}") }
+  0
+}
+
 fn main() -> u8 {
   options = cli.read<Options>("two-clays") catch e { return cli.report(e) }
   folder: Path = options.out?.path() else "."
-  made = puzzle.make(recipe_of(options)) catch e { return io.report(1, "two-clays: {e}") }
-  save(made, folder) catch e { return io.report(1, "two-clays: {e}") }
-  0
+  make_and_save(recipe_of(options), folder)
 }

@@ -95,6 +95,22 @@ test "a folder that can't be written is reported" with scenarios {
   })
 }
 
+// No options are known that make it give up, so this asks for a smaller grid than they allow.
+fn ask_too_much() -> u8 {
+  shape = Shape { width: 2, height: 2 }
+  make_and_save(Recipe { shape, level: :intermediate, explains_border: false, seed: 1 }, ".")
+}
+
+test "if it finds no puzzle, it says so and saves nothing" with scenarios {
+  scenarios.run(ask_too_much, autostart: false, () => {
+    advice = "two-clays: found no puzzle of that level; try a larger size or another seed\n"
+    expect run_command("") == CommandResult { exit_code: 1, stderr: advice }
+    for kind in ["puzzle", "key"] {
+      expect read_file("clays-intermediate-2x2-1-{kind}.svg") is none
+    }
+  })
+}
+
 const small_run = "--width 5 --seed 1 -o may"
 const small_sheet = "may/clays-beginner-5x5-1-puzzle.svg"
 const small_key = "may/clays-beginner-5x5-1-key.svg"
