@@ -15,7 +15,8 @@ Build it with `stet build`, which writes tmp/main.
 It prints the paths, such as tmp/may/clays-beginner-border-8x8-7-puzzle.svg and the same with
 -key.svg. Without `--out`, they go in the working folder. A side is 5 to 20 cells, and the largest
 expert puzzle takes a few seconds. The number on a sheet is its `--seed`, and with the same options
-it makes the same files again. The exit code is 2 for a wrong option, and 1 if no puzzle was saved.
+it makes the same puzzle again. The exit code is 2 for a wrong option, and 1 if no puzzle was saved.
+If the files were saved but their paths couldn't be printed, it's 101, or 141 for a closed pipe.
 
 | Level | The reasoning that it adds | Tips on the sheet |
 |-|-|-|
@@ -55,19 +56,22 @@ fails the check, and it's proved of any puzzle that passes that:
 - That a puzzle is found at all, has the size that the options ask for, and passes the check.
 - That a puzzle is too hard for the rows above its own in the table of levels, and that an
   intermediate or an expert one needs just the kinds of reasoning in the table. A plain reader
-  (src/reader.tests) tries each level at up to 20 × 20, except that it's too slow to finish an
-  expert puzzle of that size.
+  (src/reader.tests) tries each level at up to 20 × 20. On an expert puzzle of that size, it's told
+  at which cells to try a what-if.
 - That each color has a quarter of the border.
 - That the sheet shows just the dots, and each tip's words and worked example. The tests read these
   back from the SVG at all 256 sizes.
 - That the key shows the answer, with every join in sight and no stray piece, and that nothing hides
   a dot or a tip on the sheet. test/painted.py looks at the pixels of 31 puzzles of up to 20 × 20 in
   Chromium, and is skipped if there's no Chromium. The key's outline is read from the SVG as well.
+- That no line of text runs into anything or off the page. test/lettering.py measures them in
+  Georgia, Liberation Serif and DejaVu Serif, as far as those are installed. It needs Chromium too.
 - That a number keeps its puzzle. 27 are pinned, at every level and from 5 × 5 to 20 × 20.
-- That a kill, a power loss or a failing disk leaves no part of a file, and no sheet without its
-  key.
-- The options, file names and exit codes. No test gets the command itself to give up on finding a
-  puzzle, since that's only been seen on grids that are too small to ask for.
+- That a kill, a power loss or a failing disk leaves no half-written sheet or key, and no sheet
+  without its key. It may leave a hidden temporary file, which the same command removes next time.
+- The options, file names, and exit codes 0 to 2. test/folders.py tries `--out` on a real disk, with
+  links. Giving up on finding a puzzle is tested on a grid that's too small to ask for, since no
+  options are known to cause it.
 
 The tests also count the answers to puzzles of up to 8 × 8 by a plain search. Neither that nor the
 plain reader shares any code with the program.
