@@ -1,0 +1,56 @@
+import ./board { from_text }
+import ./grid { Shape, Side }
+import ./puzzle
+import ./recipe { Level, Recipe }
+import ./wording
+
+fn made_of(width: Side, height: Side, level: Level, explains_border: Bool, seed: u32) -> Puzzle {
+  puzzle.make(Recipe { shape: Shape { width, height }, level, explains_border, seed })
+}
+
+test "a beginner's steps take the first reason that fills a cell, and then look afresh" {
+  made = made_of(5, 5, :beginner, false, 7)
+  expected = """
+    1. Row 4, column 4 is light: dark would make a solid block.
+    2. Row 2, column 3 is light: dark would make a checkerboard.
+    3. Row 4, column 3 is light: dark would make a checkerboard.
+    4. Row 3, column 2 is dark: light would make a solid block.
+    5. Row 5, column 2 is dark: it is the last way out for a dark piece.
+    6. Row 5, column 3 is dark: it is the last way out for a dark piece.
+    """
+  expect wording.describe(steps_from(made.dots, made)[..6]) == "{expected}\n"
+}
+
+test "an intermediate puzzle's steps use all six of the plain reasons" {
+  made = made_of(5, 6, :intermediate, false, 19)
+  expected = """
+    1. Row 1, column 1 is light: dark cannot reach it.
+    2. Row 2, column 2 is dark: light would make a solid block.
+    3. Row 3, column 2 is dark: every route between two dark pieces passes through it.
+    4. Row 5, column 2 is dark: every route between two dark pieces passes through it.
+    5. Row 6, column 2 is dark: every route between two dark pieces passes through it.
+    6. Row 5, column 1 is light: it is the last way out for a light piece.
+    7. Row 4, column 1 is light: it is the last way out for a light piece.
+    8. Row 1, column 3 is light: it lies between light dots on the border.
+    9. Row 1, column 4 is light: it lies between light dots on the border.
+    10. Row 2, column 3 is dark: light would make a solid block.
+    11. Row 2, column 5 is dark: light would make a solid block.
+    12. Row 3, column 4 is light: dark would make a checkerboard.
+    13. Row 3, column 5 is dark: it is the last way out for a dark piece.
+    14. Row 4, column 5 is dark: light would make a checkerboard.
+    15. Row 3, column 1 is light: it lies between light dots on the border.
+    16. Row 4, column 2 is dark: it is the last way out for a dark piece.
+    17. Row 6, column 3 is dark: it is the last way out for a dark piece.
+    18. Row 6, column 4 is dark: it is the last way out for a dark piece.
+    19. Row 5, column 5 is dark: it lies between dark dots on the border.
+    20. Row 5, column 4 is light: dark would make a solid block.
+    21. Row 6, column 5 is dark: light would make a checkerboard.
+    """
+  expect wording.describe(steps_from(from_text(".o..o o..o. ..o.. ..o#. ..o.. o...."), made))
+    == "{expected}\n"
+}
+
+test "no steps are left once the grid is full" {
+  made = made_of(5, 5, :beginner, false, 7)
+  expect steps_from(made.answer, made).is_empty()
+}
