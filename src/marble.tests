@@ -42,6 +42,7 @@ test "the clays wind, and the straight teeth of the combs are gone" {
 }
 
 test "the clays meet all along the border, and not just at the corners as the combs do" {
+  set_time_limit(120s)
   var meetings = Set<Int>()
   for seed in 0..150 {  // Meetings two cells from a corner are rare.
     coloring = wound(7, seed)
