@@ -15,7 +15,7 @@ pub type Technique =
 
 // A what-if has to fit in a reader's head, so it's short and uses only the plainer techniques.
 pub const max_consequences = 4
-const what_if_techniques: List<Technique> = [:block, :checkerboard, :last_exit, :border]
+pub const what_if_techniques: List<Technique> = [:block, :checkerboard, :last_exit, :border]
 
 // Returns deductions that fill the board, or none if the techniques don't get that far. It always
 // uses the first technique that finds something, so list the easiest first.

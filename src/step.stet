@@ -1,6 +1,11 @@
 // One step of a worked solution.
 import ./board { Clay }
+import ./deduction { Clash }
 import ./grid { Cell }
 import ./solver { Technique }
 
-pub data Step { cell: Cell, clay: Clay, reason: Technique }
+// Only a what-if has a `trial`.
+pub data Step { cell: Cell, clay: Clay, reason: Technique, trial: Trial? = none }
+
+// What comes of supposing the other clay: it forces these cells in turn, and then there's a clash.
+pub data Trial { forced: List<Step>, clash: Clash }

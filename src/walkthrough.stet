@@ -3,6 +3,7 @@ import ./board { Board }
 import ./puzzle { Puzzle }
 import ./solver
 import ./step { Step }
+import ./what_if
 
 // Every step from `start` to the answer. `start` has the puzzle's dots, and no mistake.
 pub fn steps_from(start: Board, made: Puzzle) -> List<Step> {
@@ -19,6 +20,7 @@ pub fn steps_from(start: Board, made: Puzzle) -> List<Step> {
 // Takes the first reason that fills any cell, at its topmost cell, and then its leftmost.
 fn next_step(filled: Board, made: Puzzle) -> Step? {
   for reason in made.recipe.techniques() {
+    if reason == :what_if { return what_if.find(filled, made.deductions) }
     found = solver.find(filled, reason)
     first = found.min_by(each => (each.cell.y, each.cell.x)) else continue
     return Step { cell: first.cell, clay: first.clay, reason }

@@ -18,7 +18,7 @@ test "a beginner's steps take the first reason that fills a cell, and then look 
     5. Row 5, column 2 is dark: it is the last way out for a dark piece.
     6. Row 5, column 3 is dark: it is the last way out for a dark piece.
     """
-  expect wording.describe(steps_from(made.dots, made)[..6]) == "{expected}\n"
+  expect wording.describe(made.dots, steps_from(made.dots, made)[..6]) == "{expected}\n"
 }
 
 test "an intermediate puzzle's steps use all six of the plain reasons" {
@@ -46,11 +46,17 @@ test "an intermediate puzzle's steps use all six of the plain reasons" {
     20. Row 5, column 4 is light: dark would make a solid block.
     21. Row 6, column 5 is dark: light would make a checkerboard.
     """
-  expect wording.describe(steps_from(from_text(".o..o o..o. ..o.. ..o#. ..o.. o...."), made))
-    == "{expected}\n"
+  start = from_text(".o..o o..o. ..o.. ..o#. ..o.. o....")
+  expect wording.describe(start, steps_from(start, made)) == "{expected}\n"
 }
 
 test "no steps are left once the grid is full" {
   made = made_of(5, 5, :beginner, false, 7)
   expect steps_from(made.answer, made).is_empty()
+}
+
+test "an expert's steps fill every empty cell, and have a what-if among them" (seed: u32) {
+  made = made_of(6, 6, :expert, false, seed)
+  steps = steps_from(made.dots, made)
+  expect steps.size == made.deductions.size and steps.any(step => step.reason == :what_if)
 }
