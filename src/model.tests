@@ -44,7 +44,8 @@ pub fn is_split(rows: [List<u8>], color: u8) -> Bool {
   rest.any(row => row.has(color))
 }
 
-fn wipe(edit rows: List<List<u8>>, x: Int, y: Int, color: u8) {
+// Blanks each cell that the color can travel to from this one.
+pub fn wipe(edit rows: List<List<u8>>, x: Int, y: Int, color: u8) {
   if not (0 <= y < rows.size and 0 <= x < rows[y].size) { return }
   if rows[y][x] != color and rows[y][x] != '.' { return }
   rows[y][x] = ' '

@@ -4,10 +4,10 @@ import ./model { is_split }
 
 pub type Skill = first_three_tips | border_tip | reach | what_if
 
-type Rows = List<List<u8>>
+pub type Rows = List<List<u8>>
 
 // A color for the cell in column x of row y.
-data Mark { x: Int, y: Int, color: u8 }
+pub data Mark { x: Int, y: Int, color: u8 }
 
 // The picture, with all that the skills can add to it.
 pub fn filled_in(dots: Str, skills: [Skill]) -> Text {
@@ -32,7 +32,7 @@ pub fn filled_in_with_hints(dots: Str, hints: [(Int, Int)]) -> Text {
   filled_in(picture_of(rows), plainer)
 }
 
-fn picture_of(rows: Rows) -> Text { rows.map(row => "{row.utf8_lossy()}\n").join("") }
+pub fn picture_of(rows: Rows) -> Text { rows.map(row => "{row.utf8_lossy()}\n").join("") }
 
 // Returns false if no skill fills a cell.
 fn fill_by_easiest(edit rows: Rows, skills: [Skill]) -> Bool {
@@ -56,16 +56,20 @@ fn is_forced(rows: Rows, mark: Mark, skill: Skill) -> Bool {
 
 // Would the other color complete a solid block or a checkerboard?
 fn avoids_bad_block(rows: Rows, mark: Mark) -> Bool {
+  avoids_block(rows, mark, '#') or avoids_block(rows, mark, 'o')
+}
+
+// Would it complete a block that has itself on one diagonal, and `flank` on the other?
+pub fn avoids_block(rows: Rows, mark: Mark, flank: u8) -> Bool {
   Mark { x, y, color } = mark
   [(-1, -1), (-1, 1), (1, -1), (1, 1)].any(((right, down)) => {
-    beside = at(rows, x + right, y)
     at(rows, x + right, y + down) == other(color)
-      and beside != '.'
-      and beside == at(rows, x, y + down)
+      and at(rows, x + right, y) == flank
+      and at(rows, x, y + down) == flank
   })
 }
 
-fn is_last_exit(rows: Rows, mark: Mark) -> Bool {
+pub fn is_last_exit(rows: Rows, mark: Mark) -> Bool {
   beside(mark.x, mark.y).any(((x, y)) => {
     if at(rows, x, y) != mark.color { return false }
     var piece: List<(Int, Int)> = [(x, y)], done = 0
@@ -83,7 +87,7 @@ fn is_last_exit(rows: Rows, mark: Mark) -> Bool {
 }
 
 // Are the nearest dots both ways along the edge this color, with the other color further on?
-fn joins_border_dots(rows: Rows, mark: Mark) -> Bool {
+pub fn joins_border_dots(rows: Rows, mark: Mark) -> Bool {
   (right, bottom) = (rows[0].size - 1, rows.size - 1)
   if 0 < mark.x < right and 0 < mark.y < bottom { return false }
   var x = mark.x, y = mark.y, dots = List<u8>()
@@ -115,7 +119,7 @@ fn clashes_within(rows: Rows, count: Int) -> Bool {
 
 fn has_split(rows: Rows) -> Bool { is_split(rows, '#') or is_split(rows, 'o') }
 
-fn possible_marks(rows: Rows) -> List<Mark> {
+pub fn possible_marks(rows: Rows) -> List<Mark> {
   var marks = List<Mark>()
   for y, row in rows {
     for x, color in row {
@@ -128,7 +132,7 @@ fn possible_marks(rows: Rows) -> List<Mark> {
   marks
 }
 
-fn with_mark(take rows: Rows, mark: Mark) -> Rows {
+pub fn with_mark(take rows: Rows, mark: Mark) -> Rows {
   rows[mark.y][mark.x] = mark.color
   rows
 }
@@ -136,11 +140,11 @@ fn with_mark(take rows: Rows, mark: Mark) -> Rows {
 fn at(rows: Rows, x: Int, y: Int) -> u8? { (try rows.get(y)).get(x) }
 fn beside(x: Int, y: Int) -> [(Int, Int); 4] { [(x - 1, y), (x + 1, y), (x, y - 1), (x, y + 1)] }
 
-fn other(color: u8) -> u8 {
+pub fn other(color: u8) -> u8 {
   if color == '#' { 'o' } else { '#' }
 }
 
-fn opposite(mark: Mark) -> Mark { Mark { ..mark, color: other(mark.color) } }
+pub fn opposite(mark: Mark) -> Mark { Mark { ..mark, color: other(mark.color) } }
 
 fn after(skill: Skill, picture: Str) -> Text { filled_in(picture, [skill]).lines().join(" ") }
 

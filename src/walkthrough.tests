@@ -1,5 +1,7 @@
-import ./board { from_text }
+import random
+import ./board { from_text, to_text }
 import ./grid { Shape, Side }
+import ./proofreader { proofread }
 import ./puzzle
 import ./recipe { Level, Recipe }
 import ./wording
@@ -59,4 +61,67 @@ test "an expert's steps fill every empty cell, and have a what-if among them" (s
   made = made_of(6, 6, :expert, false, seed)
   steps = steps_from(made.dots, made)
   expect steps.size == made.deductions.size and steps.any(step => step.reason == :what_if)
+}
+
+// Has the proofreader follow the steps to the answer. Returns the hardest reason's number.
+fn hardest_reason(start: Board, made: Puzzle) -> Int {
+  read = proofread(to_text(start), wording.describe(start, steps_from(start, made)))
+  expect read.picture == to_text(made.answer)
+  read.hardest_reason
+}
+
+// How many of the ticket's seven reasons each level has.
+table reason_count(level: Level, explains_border: Bool) -> Int {
+  :beginner     | false => 3
+  :beginner     | true  => 4
+  :intermediate | _     => 6
+  :expert       | _     => 7
+}
+
+// The dots, and this share of the other cells, as a lucky reader might have guessed them.
+fn partly_filled(made: Puzzle, share: F64, seed: Int) -> Board {
+  var rng = random.new(seed), start = copy made.dots
+  for cell in start.shape.cells() {
+    if rng.chance(share) { start.set(cell, made.answer.at(cell)) }
+  }
+
+  start
+}
+
+type SmallSide = Int where 5 <= it <= 8
+
+test "from any grid without a mistake, the right steps reach the answer within the level" (
+  width: SmallSide,
+  height: SmallSide,
+  level: Level,
+  explains_border: Bool,
+  seed: u32,
+) {
+  made = made_of(width, height, level, explains_border, seed)
+  for share in [0.0, 0.05, 0.1, 0.3, 0.8] {
+    start = partly_filled(made, share, seed)
+    expect hardest_reason(start, made) <= reason_count(level, explains_border)
+  }
+}
+
+test "no extra cell leaves an expert without a what-if" {
+  set_time_limit(120s)
+  made = made_of(7, 7, :expert, false, u32(each(1..=6)))
+  for cell in made.dots.shape.cells() {
+    var start = copy made.dots
+    start.set(cell, made.answer.at(cell))
+    _ = hardest_reason(start, made)
+  }
+}
+
+test "the proofreader agrees at the most lopsided sizes and the largest" {
+  set_time_limit(120s)
+  (width, height, level) = each(
+    (20, 5, Level.expert),
+    (5, 20, Level.expert),
+    (20, 20, Level.intermediate),
+    (20, 20, Level.expert),
+  )
+  made = made_of(width, height, level, false, 1)
+  expect 5 <= hardest_reason(made.dots, made) <= reason_count(level, false)
 }
