@@ -4,6 +4,7 @@ import cli
 import io
 import system
 import ./grid { Shape, max_side }
+import ./hint { Count, Refusal, advise, read_grid }
 import ./key
 import ./puzzle { Puzzle }
 import ./recipe { Level, Recipe }
@@ -12,7 +13,8 @@ import ./sheet
 // Smaller grids have too few colorings to make puzzles of every level.
 type PuzzleSide = Int where 5 <= it <= max_side, "must be from 5 to 20"
 
-// Makes a puzzle, saves its sheet and its key as SVG files, and prints their paths.
+// Makes a puzzle, saves its sheet and its key as SVG files, and prints their paths. With --hint, it
+// helps a reader who is stuck instead.
 data Options {
   width: PuzzleSide = 8,     // cells across, from 5 to 20
   height: PuzzleSide?,       // cells down, if not the same as across
@@ -20,9 +22,16 @@ data Options {
   explain_border: Bool,      // explain the border argument, so that a beginner's puzzle can use it
   seed: u32?,                // the puzzle's number, which is otherwise chosen at random
   out: cli.File?,            // where to save, if not in the working folder
+  hint: cli.File?,           // a reader's grid to help with, in rows of # dark, o light and . empty
+  count: Count?,             // how many steps a hint gives, if more than one
 }
+  where hint is none or seed is not none, "--hint needs the puzzle's --seed",
+    hint is none or out is none, "--hint saves nothing, so it can't have --out",
+    count is none or hint is not none, "--count needs --hint"
 
-Options is cli.Cli { level as "--level", out as "-o --out FOLDER" }
+Options is cli.Cli {
+  level as "--level", out as "-o --out FOLDER", hint as "--hint FILE"
+}
 
 // The number is printed on the sheet, so a random one is kept short enough to type.
 fn random_seed() -> u32 {
@@ -51,7 +60,7 @@ claim before save_sheet(made, folder) {
   any save_key(keyed, key_folder) returned _ { identical(keyed, made) and key_folder == folder }
 }
 
-claim never uses files except [io.make_folders, io.save]
+claim never uses files except [io.make_folders, io.save, io.read]
 claim never uses io.save except [save_key, save_sheet]
 
 fn save_key(made: Puzzle, folder: Path) -> Path {
@@ -85,8 +94,30 @@ fn make_and_save(asked: Recipe, folder: Path) -> u8 {
   0
 }
 
+// Returns the exit code.
+fn print_hint(asked: Recipe, file: Path, count: Count) -> u8 {
+  claim never uses files except [io.read]
+
+  advice = {
+    marks = read_grid(io.read(file), asked.shape)
+    advise(marks, puzzle.make(asked), count)
+  } catch e {
+    return match e {
+      Refusal(refusal) => io.report(2, "two-clays: {system.unquoted_line("{refusal}")}")
+      else => io.report(1, "two-clays: {e}")
+    }
+  }
+
+  Stdout.write(advice)
+  0
+}
+
 fn main() -> u8 {
   options = cli.read<Options>("two-clays") catch e { return cli.report(e) }
+  if options.hint is some(file) {
+    return print_hint(recipe_of(options), file.path(), options.count else 1)
+  }
+
   folder: Path = options.out?.path() else "."
   make_and_save(recipe_of(options), folder)
 }

@@ -1,5 +1,5 @@
 // These tests run the real main on a simulated machine.
-import server/scenarios { CommandResult, check_concurrent, read_file, run_command }
+import server/scenarios { CommandResult, check_concurrent, read_file, run_command, write_file }
 import ./board { from_text }
 import ./helpers { between, circles_in }
 
@@ -156,4 +156,79 @@ test "a kill, a power loss or a failing disk never leaves a sheet without its ke
 
 test "two runs at once can share a new folder" with scenarios {
   with_tool(() => check_concurrent("--width 5 --seed 1 -o new", "--width 5 --seed 2 -o new"))
+}
+
+fn run_hint(options: Str, grid: Str) -> CommandResult {
+  write_file("grid.txt", grid)
+  run_command("{options} --hint grid.txt")
+}
+
+const empty_grid = ".....\n.....\n.....\n.....\n.....\n"
+
+test "a hint gives the next step, or as many as are asked for and remain" with scenarios {
+  with_tool(() => {
+    first = "1. Row 4, column 4 is light: dark would make a solid block.\n"
+    expect run_hint("--width 5 --seed 7", empty_grid) == CommandResult { stdout: first }
+    six = run_hint("--width 5 --seed 7 --count 6", empty_grid).stdout
+    expect six.starts_with(first)
+    expect six.ends_with("6. Row 5, column 3 is dark: it is the last way out for a dark piece.\n")
+
+    grid = ".o..o\no..o.\n..o..\n..o#.\n..o..\no....\n"
+    all = run_hint("--width 5 --height 6 --level intermediate --seed 19 --count 99", grid)
+    expect all.exit_code == 0 and all.stdout.lines().size == 21
+
+    bordered = "--width 6 --height 5 --explain-border --seed 2"
+    expect run_hint(bordered, "oooo..\n###...\n#oo.#.\n...#..\n..#...\n") == CommandResult {
+      stdout: "1. Row 4, column 1 is dark: it lies between dark dots on the border.\n",
+    }
+
+    expect read_file("clays-beginner-5x5-7-key.svg") is none
+  })
+}
+
+test "a hint names every mistake and nothing else, or says that the grid is solved" with scenarios {
+  with_tool(() => {
+    expect run_hint("--width 5 --seed 7 --count 3", "o#..o\n.o.o.\n..o##\noo..#\n#...#\n")
+      == CommandResult { stdout: "Row 1, column 5 is wrong.\nRow 2, column 2 is wrong.\n" }
+    full = "\r\no # # # #\r\no # o o #\r\no # o # #\r\no o o o #\r\n# # # # #\r\n\r\n"
+    expect run_hint("--width 5 --seed 7", full) == CommandResult { stdout: "Solved.\n" }
+  })
+}
+
+test "a grid that can't be this puzzle's is refused" with scenarios {
+  (grid, message) = each(
+    (
+      "o....\n...#.\n..o##\noo..#\n#....\n",
+      "row 2, column 4 goes against a printed dot; check the number and the options",
+    ),
+    (".....\n", "the grid has 1 row, but the puzzle has 5"),
+    (".....\n..x..\n.....\n.....\n.....\n", "row 2, column 3 isn't #, o or ."),
+  )
+  with_tool(() => {
+    expect run_hint("--width 5 --seed 7", grid)
+      == CommandResult { exit_code: 2, stderr: "two-clays: {message}\n" }
+  })
+}
+
+test "options that don't go with a hint are refused" with scenarios {
+  with_tool(() => {
+    write_file("grid.txt", empty_grid)
+    for (options, named) in [
+      ("--hint grid.txt", "--seed"),
+      ("--seed 7 --hint grid.txt --out may", "--out"),
+      ("--seed 7 --hint grid.txt --count 0", "--count"),
+      ("--seed 7 --count 1", "--hint"),
+    ] {
+      refusal = run_command("--width 5 {options}")
+      expect refusal.exit_code == 2 and refusal.stdout == ""
+      expect refusal.stderr.lines()[0].contains(named)
+    }
+  })
+}
+
+test "a grid that can't be read is reported" with scenarios {
+  with_tool(() => {
+    expect run_command("--seed 7 --hint lost.txt")
+      == CommandResult { exit_code: 1, stderr: "two-clays: \"lost.txt\": no such file or folder\n" }
+  })
 }

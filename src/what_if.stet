@@ -16,7 +16,7 @@ pub fn find(filled: Board, deductions: [Deduction]) -> Step? {
     deductions.filter(each => not each.consequences.is_empty() and is_empty_cell(filled, each.cell))
   for limit in 1..=max_consequences {
     for plan in plans {
-      supposed = with_dot(filled, plan.cell, plan.clay.other())
+      supposed = with_dot(copy filled, plan.cell, plan.clay.other())
       trial = follow(supposed, plan.consequences, limit) else continue
       return Step { cell: plan.cell, clay: plan.clay, reason: :what_if, trial }
     }
@@ -31,7 +31,7 @@ fn follow(board: Board, planned: [Deduction], limit: Int) -> Trial? {
   if limit == 0 { return none }
   for next in planned {
     forced = forced_step(board, next) else continue
-    rest = follow(with_dot(board, forced.cell, forced.clay), planned, limit - 1) else continue
+    rest = follow(with_dot(copy board, forced.cell, forced.clay), planned, limit - 1) else continue
     return Trial { forced: [forced] + rest.forced, clash: rest.clash }
   }
 

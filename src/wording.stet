@@ -13,7 +13,7 @@ pub fn describe(start: Board, steps: [Step]) -> Text {
   for at, step in steps {
     text.add("{at + 1}. Row {row_and_column(step.cell)} is {step.clay.name}: {reason_for(step)}\n")
     if step.trial is some(trial) {
-      text.add(describe_trial(with_dot(filled, step.cell, step.clay.other()), trial))
+      text.add(describe_trial(with_dot(copy filled, step.cell, step.clay.other()), trial))
     }
 
     filled.set(step.cell, step.clay)

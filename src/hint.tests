@@ -1,0 +1,70 @@
+import ./board { from_text, to_text }
+import ./puzzle
+import ./recipe { Recipe }
+
+fn read(file: Str) -> Text {
+  marks = read_grid(file, Shape { width: 3, height: 2 }) catch e { return "{e}" }
+  to_text(marks).lines().join(" ")
+}
+
+test read {
+  "#o.\n..#\n"                     => "#o. ..#"
+  "#o.\n..#"                       => "#o. ..#"
+  "\r\n # o\r . \r\n  \n\n..#\r\n" => "#o. ..#"
+  ""                               => "the grid has 0 rows, but the puzzle has 2"
+  "#o.\r..#\r"                     => "the grid has 1 row, but the puzzle has 2"
+  "#o\n..\n.#\n"                   => "the grid has 3 rows, but the puzzle has 2"
+  "#o.\n\n.#\n"                    => "row 2 has 2 cells, but the puzzle's rows have 3"
+  "#o..\n.#\n"                     => "row 1 has 4 cells, but the puzzle's rows have 3"
+  "#o.\n. O #\n"                   => "row 2, column 2 isn't #, o or ."
+  "#o.\t\n..#\n"                   => "row 1, column 4 isn't #, o or ."
+  "#o●\n..#\n"                     => "row 1, column 3 isn't #, o or ."
+}
+
+test "of all bytes, just three can stand for a cell" {
+  shape = Shape { width: 2, height: 2 }
+  for code in 0..256 {
+    file = concat(["#o\n.", [u8(code)]])
+    if "#o.".has(u8(code)) {
+      expect to_text(read_grid(file, shape)).bytes == file + ['\n']
+    } else {
+      expect read_grid(file, shape) fails _
+    }
+  }
+}
+
+fn small_puzzle() -> Puzzle {
+  shape = Shape { width: 5, height: 5 }
+  puzzle.make(Recipe { shape, level: :beginner, explains_border: false, seed: 7 })
+}
+
+test "one cell of the other color is named, as a mistake or as against a dot" {
+  made = small_puzzle()
+  for cell in made.answer.shape.cells() {
+    var marks = copy made.answer
+    marks.set(cell, if holds(marks, cell, :dark) { :light } else { :dark })
+    if made.dots.at(cell) is none {
+      expect advise(marks, made, 1) == "Row {cell.y + 1}, column {cell.x + 1} is wrong.\n"
+    } else {
+      expect advise(marks, made, 1) fails Refusal.against_dot(cell)
+    }
+  }
+}
+
+test "the first mark against a dot is refused, even after a plain mistake" {
+  expect advise(
+    from_text("....o ...#. ..#.. ..... ....."),
+    small_puzzle(),
+    1,
+  ) fails Refusal.against_dot(Cell { x: 3, y: 1 })
+}
+
+test "a grid is solved even if it leaves out the printed dots" {
+  made = small_puzzle()
+  var marks = copy made.answer
+  for cell in marks.shape.cells().filter(each => made.dots.at(each) is not none) {
+    marks.set(cell, none)
+  }
+
+  expect advise(marks, made, 1) == "Solved.\n"
+}
