@@ -1,4 +1,4 @@
-// What the puzzle's sheet and its key have in common. Lengths are in quarters of a millimeter, and
+// What a puzzle's sheet, key and steps have in common. Lengths are in quarters of a millimeter, and
 // a page fits inside the margins of both A4 and Letter paper.
 import markup
 import ./board { Board, Clay }
@@ -23,9 +23,9 @@ pub table fill(clay: Clay) -> Str {
 pub data Frame { shape: Shape, left: Int, top: Int, cell_size: Int }
 
 // The place for a page's main grid, centered under the heading.
-pub fn main_frame(shape: Shape) -> Frame {
+pub fn main_frame(shape: Shape, max_length: Int = max_grid_side) -> Frame {
   // An even size puts the center of each cell on a whole number.
-  cell_size = min(max_cell_size, max_grid_side / max(shape.width, shape.height)) / 2 * 2
+  cell_size = min(max_cell_size, max_length / max(shape.width, shape.height)) / 2 * 2
   Frame { shape, left: (width - shape.width * cell_size) / 2, top: grid_top, cell_size }
 }
 
