@@ -3,12 +3,15 @@
 import cli
 import io
 import system
+import ./diagram
 import ./grid { Shape, max_side }
 import ./hint { Count, Refusal, advise, read_grid }
 import ./key
 import ./puzzle { Puzzle }
 import ./recipe { Level, Recipe }
 import ./sheet
+import ./walkthrough { steps_from }
+import ./wording
 
 // Smaller grids have too few colorings to make puzzles of every level.
 type PuzzleSide = Int where 5 <= it <= max_side, "must be from 5 to 20"
@@ -22,11 +25,13 @@ data Options {
   explain_border: Bool,      // explain the border argument, so that a beginner's puzzle can use it
   seed: u32?,                // the puzzle's number, which is otherwise chosen at random
   out: cli.File?,            // where to save, if not in the working folder
+  steps: Bool,               // also save a worked solution, as a picture and as text
   hint: cli.File?,           // a reader's grid to help with, in rows of # dark, o light and . empty
   count: Count?,             // how many steps a hint gives, if more than one
 }
   where hint is none or seed is not none, "--hint needs the puzzle's --seed",
     hint is none or out is none, "--hint saves nothing, so it can't have --out",
+    hint is none or not steps, "--hint saves nothing, so it can't have --steps",
     count is none or hint is not none, "--count needs --hint"
 
 Options is cli.Cli {
@@ -61,7 +66,7 @@ claim before save_sheet(made, folder) {
 }
 
 claim never uses files except [io.make_folders, io.save, io.read]
-claim never uses io.save except [save_key, save_sheet]
+claim never uses io.save except [save_key, save_steps, save_sheet]
 
 fn save_key(made: Puzzle, folder: Path) -> Path {
   claim before io.save(_, contents, is_durable) { contents == key.draw(made).bytes and is_durable }
@@ -72,6 +77,16 @@ fn save_key(made: Puzzle, folder: Path) -> Path {
   path
 }
 
+// Returns the paths of the picture and the text.
+fn save_steps(made: Puzzle, folder: Path) -> (Path, Path) {
+  steps = steps_from(made.dots, made)
+  picture_path: Path = "{folder}/{file_stem(made.recipe)}-steps.svg"
+  text_path: Path = "{folder}/{file_stem(made.recipe)}-steps.txt"
+  io.save(picture_path, diagram.draw(made, steps))
+  io.save(text_path, wording.describe(made.dots, steps))
+  (picture_path, text_path)
+}
+
 fn save_sheet(made: Puzzle, folder: Path) -> Path {
   claim before io.save(_, contents, _) { contents == sheet.draw(made).bytes }
 
@@ -80,17 +95,23 @@ fn save_sheet(made: Puzzle, folder: Path) -> Path {
   path
 }
 
-fn save(made: Puzzle, folder: Path) {
+fn save(made: Puzzle, folder: Path, with_steps: Bool) {
   io.make_folders(folder)
   key_path = save_key(made, folder)
+  var steps_paths = ""
+  if with_steps {
+    (picture_path, text_path) = save_steps(made, folder)
+    steps_paths = "{picture_path}\n{text_path}\n"
+  }
+
   sheet_path = save_sheet(made, folder)
-  Stdout.write(system.raw_name_bytes("{sheet_path}\n{key_path}\n"))
+  Stdout.write(system.raw_name_bytes("{sheet_path}\n{key_path}\n{steps_paths}"))
 }
 
 // Returns the exit code.
-fn make_and_save(asked: Recipe, folder: Path) -> u8 {
+fn make_and_save(asked: Recipe, folder: Path, with_steps: Bool = false) -> u8 {
   made = puzzle.make(asked) catch e { return io.report(1, "two-clays: {e}") }
-  save(made, folder) catch e { return io.report(1, "two-clays: {e}") }
+  save(made, folder, with_steps) catch e { return io.report(1, "two-clays: {e}") }
   0
 }
 
@@ -119,5 +140,5 @@ fn main() -> u8 {
   }
 
   folder: Path = options.out?.path() else "."
-  make_and_save(recipe_of(options), folder)
+  make_and_save(recipe_of(options), folder, options.steps)
 }

@@ -1,7 +1,8 @@
 // These tests run the real main on a simulated machine.
 import server/scenarios { CommandResult, check_concurrent, read_file, run_command, write_file }
-import ./board { from_text }
+import ./board { from_text, to_text }
 import ./helpers { between, circles_in }
+import ./proofreader { proofread }
 
 fn with_tool(scene: fn()) {
   scenarios.run(main, autostart: false, files: [("notes.txt", "glazes")], scene)
@@ -216,6 +217,7 @@ test "options that don't go with a hint are refused" with scenarios {
     for (options, named) in [
       ("--hint grid.txt", "--seed"),
       ("--seed 7 --hint grid.txt --out may", "--out"),
+      ("--seed 7 --hint grid.txt --steps", "--steps"),
       ("--seed 7 --hint grid.txt --count 0", "--count"),
       ("--seed 7 --count 1", "--hint"),
     ] {
@@ -230,5 +232,73 @@ test "a grid that can't be read is reported" with scenarios {
   with_tool(() => {
     expect run_command("--seed 7 --hint lost.txt")
       == CommandResult { exit_code: 1, stderr: "two-clays: \"lost.txt\": no such file or folder\n" }
+  })
+}
+
+test "--steps saves two more files, and the same sheet and key" with scenarios {
+  stem = "clays-beginner-5x5-7"
+  with_tool(() => {
+    paths = ["puzzle.svg", "key.svg", "steps.svg", "steps.txt"].map(end => "may/{stem}-{end}\n")
+    expect run_command("--width 5 --seed 7 --steps --out may")
+      == CommandResult { stdout: paths.join("") }
+    expect run_command("--width 5 --seed 7").exit_code == 0
+    for end in ["puzzle.svg", "key.svg"] {
+      expect read_file("{stem}-{end}") is some(plain) and read_file("may/{stem}-{end}") == plain
+    }
+
+    for end in ["steps.svg", "steps.txt"] { expect read_file("{stem}-{end}") is none }
+  })
+}
+
+test "the worked solution is the one that hints give from an empty grid" with scenarios {
+  set_time_limit(120s)
+  shape = Shape { width: 5, height: 5 }
+  made = puzzle.make(Recipe { shape, level: :expert, explains_border: false, seed: 7 })
+  options = "--width 5 --level expert --seed 7"
+  with_tool(() => {
+    expect run_command("{options} --steps").exit_code == 0
+    picture = diagram.draw(made, steps_from(made.dots, made))
+    expect read_file("clays-expert-5x5-7-steps.svg") == picture
+    text = read_file("clays-expert-5x5-7-steps.txt") else panic("there's no text")
+    expect proofread(to_text(made.dots), text).picture == to_text(made.answer)
+
+    // A what-if counts as one step, and keeps its indented lines.
+    for count in 1..=made.deductions.size {
+      hinted = run_hint("{options} --count {count}", empty_grid).stdout
+      expect text == hinted or text.starts_with("{hinted}{count + 1}. ")
+    }
+  })
+}
+
+const small_steps: List<Text> = [
+  "may/clays-beginner-5x5-1-steps.svg",
+  "may/clays-beginner-5x5-1-steps.txt",
+]
+
+test "a worked solution that can't be saved is reported, and leaves no sheet" with scenarios {
+  blocked = small_steps[each(0, 1)]
+  scenarios.run(main, autostart: false, files: [("{blocked}/notes.txt", "in the way")], () => {
+    refusal = run_command("{small_run} --steps")
+    expect refusal.exit_code == 1 and refusal.stdout == "" and refusal.stderr.contains(blocked)
+    expect read_file(small_sheet) is none
+  })
+}
+
+test "a kill, a power loss or a failing disk never leaves a sheet without its steps"
+    with scenarios {
+  made = small_puzzle()
+  steps = steps_from(made.dots, made)
+  files: List<(Text, Text)> = [
+    (small_key, key.draw(made)),
+    (small_steps[0], diagram.draw(made, steps)),
+    (small_steps[1], wording.describe(made.dots, steps)),
+    (small_sheet, sheet.draw(made)),
+  ]
+  with_tool(() => {
+    outcome = simulate(() => run_command("{small_run} --steps"))
+    is_finished = outcome.exit_code == 0 or read_file(small_sheet) is not none
+    for (path, whole) in files {
+      expect read_file(path) == whole or (read_file(path) is none and not is_finished)
+    }
   })
 }
