@@ -14,11 +14,11 @@ const line_height = 23
 const digit_fonts = "Arial, 'Liberation Sans', sans-serif"
 
 // Each is the data of a path in a square of side 10. They differ in shape, so that they survive a
-// black and white copy, and none is round like a dot.
+// black and white copy, and none is round like a dot or points like an arrow.
 table mark(reason: Technique) -> Str {
   :block        => "M1 1h8v8h-8z"  // a solid square
   :checkerboard => "M0 0h5v5h-5zM5 5h5v5h-5z"  // two squares, corner to corner
-  :last_exit    => "M0 3.7h4.5v-3.7l5.5 5l-5.5 5v-3.7h-4.5z"  // an arrow
+  :last_exit    => "M0 0h2.6v7.4h4.8v-7.4h2.6v10h-10z"  // walls with one opening
   :border       => "M0 0h10v2.6h-7.4v7.4h-2.6z"  // the corner of a frame
   :pocket       => "M0 1.7l1.7-1.7l8.3 8.3l-1.7 1.7zM8.3 0l1.7 1.7l-8.3 8.3l-1.7-1.7z"  // a cross
   :bottleneck   => "M1 0h8l-3.4 5l3.4 5h-8l3.4-5z"  // an hourglass
