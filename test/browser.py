@@ -78,7 +78,7 @@ def paint(paths):
 def measure(paths, font):
     """Maps each path to a (name, left, top, right, bottom) for each part, when set in this font."""
     # A large picture keeps the letters from being rounded to whole pixels.
-    style = f"<style>svg {{ font-family: '{font}'; zoom: 8 }}</style>"
+    style = f"<style>svg, g {{ font-family: '{font}' }} svg {{ zoom: 8 }}</style>"
     pictures = "".join(Path(path).read_text(encoding="utf-8") for path in paths)
     dump = run(f"<script>{MEASURE}</script>{style}{pictures}")
     return dict(zip(paths, json.loads(re.search(r"<body>(.*)</body>", dump)[1]), strict=True))
