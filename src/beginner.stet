@@ -55,7 +55,7 @@ spec fn is_on_stretch(board: Board, cell: Cell, clay: Clay) -> Bool {
 }
 
 // The tip's words tell a reader to put this clay in the cell.
-spec fn tells(tip: Tip, board: Board, cell: Cell, clay: Clay) -> Bool {
+pub spec fn tells(tip: Tip, board: Board, cell: Cell, clay: Clay) -> Bool {
   is_empty_cell(board, cell) and match tip {
     :block => is_in_block(board, cell, clay.other(), clay.other())
     :checkerboard => is_in_block(board, cell, clay.other(), clay)
@@ -85,7 +85,7 @@ pub fn can_follow(known: [Tip], dots: Board, steps: [Deduction], answer: Board) 
   filled == answer
 }
 
-fn applies(tip: Tip, board: Board, cell: Cell, clay: Clay) -> Bool {
+pub fn applies(tip: Tip, board: Board, cell: Cell, clay: Clay) -> Bool {
   claim if result { tells(tip, board, cell, clay) }
 
   if not is_empty_cell(board, cell) { return false }

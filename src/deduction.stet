@@ -3,7 +3,7 @@
 import ./board { Board, Clay, holds, is_checkerboard, is_empty_cell, is_open_to, is_solid }
 import ./flood { reach }
 import ./grid { Cell }
-import ./meaning { Route, fits, is_answer, leads }
+import ./meaning { can_travel, fits, is_answer }
 import ./topology
 
 // Something on a board that no answer can contain.
@@ -22,8 +22,27 @@ spec fn has_no_answer(board: Board) -> Bool {
   every coloring: Board { not is_answer(coloring, board) }
 }
 
-fn has_clash(board: Board, clash: Clash) -> Bool {
-  claim if result { has_no_answer(board) }
+// The clash is on the board, at the cells that it names.
+pub spec fn shows(board: Board, clash: Clash) -> Bool {
+  match clash {
+    :solid_block(corner) => board.shape.has(corner) and is_solid(board, corner)
+    :checkerboard(corner) => board.shape.has(corner) and is_checkerboard(board, corner)
+    :cut_off(from, to) => any clay: Clay {
+      holds(board, from, clay) and holds(board, to, clay) and not can_travel(board, clay, from, to)
+    }
+    :crossing(first, second, third, fourth) => board.shape.is_clockwise(first, second, third)
+      and board.shape.is_clockwise(third, fourth, first)
+      and any clay: Clay {
+        holds(board, first, clay)
+          and holds(board, second, clay.other())
+          and holds(board, third, clay)
+          and holds(board, fourth, clay.other())
+      }
+  }
+}
+
+pub fn has_clash(board: Board, clash: Clash) -> Bool {
+  claim if result { has_no_answer(board) and shows(board, clash) }
 
   match clash {
     :solid_block(corner) => board.shape.has(corner) and is_solid(board, corner)
@@ -72,16 +91,11 @@ fn is_crossing(board: Board, cells: [Cell; 4], clay: Clay) -> Bool {
 }
 
 fn is_cut_off(board: Board, from: Cell, to: Cell, clay: Clay) -> Bool {
-  claim if result { has_no_answer(board) }
+  claim if result { has_no_answer(board) and shows(board, :cut_off(from, to)) }
 
   if not holds(board, from, clay) or not holds(board, to, clay) { return false }
   reached = reach(board, from, clay)
-  prove every coloring: Board, route: Route {
-    if fits(coloring, board) and leads(coloring, clay, route, from, to) { reached.at(to) }
-  } by {
-    flood.route_stays_marked(board, clay, reached, coloring, route.cells, route.cells.size - 1)
-  }
-
+  proof flood.marks_all_travel(board, clay, from, reached)
   not reached.at(to)
 }
 

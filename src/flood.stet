@@ -1,7 +1,7 @@
 // Finds how far a clay can spread across a board.
 import ./board { Board, Clay, is_open_to }
 import ./grid { Cell, Grid }
-import ./meaning { are_joined, fits, is_full, is_route, touches }
+import ./meaning { Route, are_joined, can_travel, fits, is_full, is_route, leads, touches }
 import ./routes
 
 // Marks the cells that the clay could reach from `start`, through its own cells and empty ones.
@@ -75,5 +75,19 @@ pub proof fn route_stays_marked(
 
   if steps > 0 {
     route_stays_marked(board, clay, marks, coloring, cells, steps - 1)
+  }
+}
+
+// So the clay can't travel from a marked cell to one that isn't.
+pub proof fn marks_all_travel(board: Board, clay: Clay, from: Cell, marks: Grid<Bool>) {
+  require has_spread(board, clay, marks, []), is_marked(marks, from)
+  claim every to: Cell {
+    if can_travel(board, clay, from, to) { is_marked(marks, to) }
+  }
+
+  prove every coloring: Board, route: Route, to: Cell {
+    if fits(coloring, board) and leads(coloring, clay, route, from, to) { is_marked(marks, to) }
+  } by {
+    route_stays_marked(board, clay, marks, coloring, route.cells, route.cells.size - 1)
   }
 }

@@ -72,3 +72,10 @@ pub spec fn fits(coloring: Board, dots: Board) -> Bool {
 pub spec fn is_answer(coloring: Board, dots: Board) -> Bool {
   is_legal(coloring) and fits(coloring, dots)
 }
+
+// The clay can get from one cell to the other, through its own cells and empty ones.
+pub spec fn can_travel(board: Board, clay: Clay, from: Cell, to: Cell) -> Bool {
+  any coloring: Board {
+    fits(coloring, board) and are_joined(coloring, clay, from, to)
+  }
+}

@@ -1,17 +1,24 @@
 // Works through a puzzle a cell at a time, in the order that's easiest to explain.
 import ./board { Board }
 import ./puzzle { Puzzle }
+import ./reasons { is_worked_out }
 import ./solver
 import ./step { Step }
 import ./what_if
 
 // Every step from `start` to the answer. `start` has the puzzle's dots, and no mistake.
 pub fn steps_from(start: Board, made: Puzzle) -> List<Step> {
+  claim is_worked_out(made.recipe, start, result, made.answer)
+
   var filled = start, steps = List<Step>()
   while filled != made.answer {
     next = next_step(filled, made) else panic("filling cells in never makes a puzzle harder")
     filled.set(next.cell, next.clay)
     steps.push(next)
+  }
+
+  if not reasons.check(made.recipe, start, steps, made.answer) {
+    panic("the steps failed their check")
   }
 
   steps
