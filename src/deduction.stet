@@ -3,7 +3,7 @@
 import ./board { Board, Clay, holds, is_checkerboard, is_empty_cell, is_open_to, is_solid }
 import ./flood { reach }
 import ./grid { Cell }
-import ./meaning { can_travel, fits, is_answer }
+import ./meaning { are_joined, can_travel, fits, is_answer, is_solid_block }
 import ./topology
 
 // Something on a board that no answer can contain.
@@ -38,6 +38,40 @@ pub spec fn shows(board: Board, clash: Clash) -> Bool {
           and holds(board, third, clay)
           and holds(board, fourth, clay.other())
       }
+  }
+}
+
+pub proof fn rules_out(board: Board, clash: Clash, coloring: Board) {
+  require shows(board, clash)
+  claim not is_answer(coloring, board)
+
+  if not is_answer(coloring, board) { return }
+  prove every cell: Cell, clay: Clay {
+    if holds(board, cell, clay) { holds(coloring, cell, clay) }
+  }
+
+  match clash {
+    :solid_block(corner) => {
+      prove is_solid(board, corner)
+      prove is_solid(coloring, corner)
+      prove not is_solid_block(coloring, corner, :dark)
+      prove not is_solid_block(coloring, corner, :light)
+    }
+    :cut_off(from, to) => prove every clay: Clay {
+      if holds(board, from, clay) and holds(board, to, clay) { can_travel(board, clay, from, to) }
+    } by {
+      prove holds(coloring, from, clay) and holds(coloring, to, clay)
+      prove are_joined(coloring, clay, from, to)
+    }
+    :checkerboard(corner) => {
+      prove is_checkerboard(board, corner)
+      prove is_checkerboard(coloring, corner)
+      topology.no_checkerboard(coloring, corner)
+    }
+    :crossing(first, second, third, fourth) => {
+      clay: Clay = if holds(board, first, :dark) { :dark } else { :light }
+      topology.no_crossing(coloring, clay, first, second, third, fourth)
+    }
   }
 }
 

@@ -1,5 +1,5 @@
 // Reads the grid of a reader who is stuck, and says what to do next.
-import ./board { Board, holds }
+import ./board { Board, Clay, holds }
 import ./grid { Cell, Shape }
 import ./puzzle { Puzzle }
 import ./walkthrough
@@ -48,6 +48,8 @@ pub fn read_grid(file: [u8], shape: Shape) -> Board {
 
 // The reader's mistakes, or if there are none, the next steps.
 pub fn advise(marks: Board, made: Puzzle, count: Count) -> Text {
+  require marks.shape == made.dots.shape
+
   if differences(marks, made.dots).first() is some(cell) { fail Refusal.against_dot(cell) }
 
   wrong = differences(marks, made.answer)
@@ -62,15 +64,29 @@ pub fn advise(marks: Board, made: Puzzle, count: Count) -> Text {
 
 // The cells that are dark on one board and light on the other, in reading order.
 fn differences(marks: Board, truth: Board) -> List<Cell> {
+  claim every cell: Cell, clay: Clay {
+    if holds(marks, cell, clay) and holds(truth, cell, clay.other()) { result.has(cell) }
+  }
+
   marks.shape.cells().filter(cell => {
     marks.at(cell) is some(clay) and holds(truth, cell, clay.other())
   })
 }
 
-fn with_dots(take marks: Board, dots: Board) -> Board {
-  for cell in dots.shape.cells() {
-    if dots.at(cell) is some(clay) { marks.set(cell, clay) }
+fn with_dots(marks: Board, dots: Board) -> Board {
+  require marks.shape == dots.shape
+  claim result.shape == dots.shape and every cell: Cell {
+    if dots.shape.has(cell) { result.at(cell) == (dots.at(cell) else marks.at(cell)) }
   }
 
-  marks
+  var merged = marks
+  cells = dots.shape.cells()
+  for at, cell in cells {
+    invariant merged.shape == dots.shape
+    invariant every each in cells[..at] { merged.at(each) == (dots.at(each) else marks.at(each)) }
+
+    merged.set(cell, dots.at(cell) else marks.at(cell))
+  }
+
+  merged
 }

@@ -65,6 +65,10 @@ claim before save_sheet(made, folder) {
   any save_key(keyed, key_folder) returned _ { identical(keyed, made) and key_folder == folder }
 }
 
+// The sheet comes last.
+claim before save_key(_, _) { save_sheet never called }
+claim before save_steps(_, _) { save_sheet never called }
+
 claim never uses files except [io.make_folders, io.save, io.read]
 claim never uses io.save except [save_key, save_steps, save_sheet]
 
@@ -79,6 +83,12 @@ fn save_key(made: Puzzle, folder: Path) -> Path {
 
 // Returns the paths of the picture and the text.
 fn save_steps(made: Puzzle, folder: Path) -> (Path, Path) {
+  claim before io.save(_, contents, is_durable) {
+    is_durable
+      and (contents == diagram.draw(made, steps_from(made.dots, made)).bytes
+        or contents == wording.describe(made.dots, steps_from(made.dots, made)).bytes)
+  }
+
   steps = steps_from(made.dots, made)
   picture_path: Path = "{folder}/{file_stem(made.recipe)}-steps.svg"
   text_path: Path = "{folder}/{file_stem(made.recipe)}-steps.txt"
@@ -96,6 +106,8 @@ fn save_sheet(made: Puzzle, folder: Path) -> Path {
 }
 
 fn save(made: Puzzle, folder: Path, with_steps: Bool) {
+  claim before save_sheet(_, _) { not with_steps or save_steps returned _ }
+
   io.make_folders(folder)
   key_path = save_key(made, folder)
   var steps_paths = ""

@@ -4,7 +4,7 @@ import ./board { Board, Clay, holds, is_empty_cell, with_dot }
 import ./deduction { Clash, has_clash, shows }
 import ./flood { reach }
 import ./grid { Cell }
-import ./meaning { can_travel }
+import ./meaning { can_travel, is_answer }
 import ./recipe { Recipe }
 import ./solver { Technique }
 import ./step { Step }
@@ -168,4 +168,65 @@ fn check_trial(supposed: Board, forced: [Step], clash: Clash) -> Bool {
   }
 
   has_clash(filled, clash)
+}
+
+// A reader who takes a step at its word never goes wrong, on any board.
+pub proof fn never_misleads(board: Board, step: Step, answer: Board) {
+  require follows(board, step), is_answer(answer, board)
+  claim holds(answer, step.cell, step.clay)
+
+  (cell, clay) = (step.cell, step.clay)
+  if holds(answer, cell, clay) { return }
+  prove is_empty_cell(board, cell)
+  prove holds(answer, cell, clay.other())
+  supposed = with_dot(board, cell, clay.other())
+  keeps_answer(board, cell, clay.other(), answer)
+  match step.reason {
+    :block | :checkerboard | :last_exit | :border => tip_is_right(board, step, answer)
+    :pocket => prove every dot: Cell {
+      if holds(board, dot, clay.other()) { can_travel(board, clay.other(), cell, dot) }
+    }
+    :bottleneck => prove every from: Cell, to: Cell {
+      if holds(board, from, clay) and holds(board, to, clay) {
+        can_travel(supposed, clay, from, to)
+      }
+    }
+    :what_if => if step.trial is some(trial) {
+      answer_never_clashes(supposed, trial.forced, trial.clash, answer)
+    }
+  }
+}
+
+proof fn keeps_answer(board: Board, cell: Cell, clay: Clay, answer: Board) {
+  require is_answer(answer, board), holds(answer, cell, clay)
+  claim is_answer(answer, with_dot(board, cell, clay))
+}
+
+proof fn tip_is_right(board: Board, step: Step, answer: Board) {
+  require follows_by_tip(board, step), is_answer(answer, board)
+  claim holds(answer, step.cell, step.clay)
+
+  match step.reason {
+    :block => beginner.never_misleads(:block, board, step.cell, step.clay, answer)
+    :checkerboard => beginner.never_misleads(:checkerboard, board, step.cell, step.clay, answer)
+    :last_exit => beginner.never_misleads(:escape, board, step.cell, step.clay, answer)
+    :border => beginner.never_misleads(:border, board, step.cell, step.clay, answer)
+    :pocket | :bottleneck | :what_if => {}
+  }
+}
+
+proof fn answer_never_clashes(board: Board, forced: [Step], clash: Clash, answer: Board) {
+  require is_answer(answer, board)
+  claim not ends_in_clash(board, forced, clash)
+
+  if not ends_in_clash(board, forced, clash) { return }
+  if forced.size == 0 {
+    deduction.rules_out(board, clash, answer)
+    return
+  }
+
+  (cell, clay) = (forced[0].cell, forced[0].clay)
+  tip_is_right(board, forced[0], answer)
+  keeps_answer(board, cell, clay, answer)
+  answer_never_clashes(with_dot(board, cell, clay), forced[1..], clash, answer)
 }

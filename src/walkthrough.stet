@@ -1,5 +1,6 @@
 // Works through a puzzle a cell at a time, in the order that's easiest to explain.
 import ./board { Board }
+import ./meaning { fits }
 import ./puzzle { Puzzle }
 import ./reasons { is_worked_out }
 import ./solver
@@ -8,6 +9,7 @@ import ./what_if
 
 // Every step from `start` to the answer. `start` has the puzzle's dots, and no mistake.
 pub fn steps_from(start: Board, made: Puzzle) -> List<Step> {
+  proved require fits(start, made.dots), fits(made.answer, start)
   claim is_worked_out(made.recipe, start, result, made.answer)
 
   var filled = start, steps = List<Step>()
