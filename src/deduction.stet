@@ -46,17 +46,9 @@ pub proof fn rules_out(board: Board, clash: Clash, coloring: Board) {
   claim not is_answer(coloring, board)
 
   if not is_answer(coloring, board) { return }
-  prove every cell: Cell, clay: Clay {
-    if holds(board, cell, clay) { holds(coloring, cell, clay) }
-  }
 
   match clash {
-    :solid_block(corner) => {
-      prove is_solid(board, corner)
-      prove is_solid(coloring, corner)
-      prove not is_solid_block(coloring, corner, :dark)
-      prove not is_solid_block(coloring, corner, :light)
-    }
+    :solid_block(corner) => { prove is_solid(board, corner) }
     :cut_off(from, to) => prove every clay: Clay {
       if holds(board, from, clay) and holds(board, to, clay) { can_travel(board, clay, from, to) }
     } by {
@@ -65,7 +57,6 @@ pub proof fn rules_out(board: Board, clash: Clash, coloring: Board) {
     }
     :checkerboard(corner) => {
       prove is_checkerboard(board, corner)
-      prove is_checkerboard(coloring, corner)
       topology.no_checkerboard(coloring, corner)
     }
     :crossing(first, second, third, fourth) => {

@@ -82,7 +82,6 @@ fn with_dots(marks: Board, dots: Board) -> Board {
   var merged = marks
   cells = dots.shape.cells()
   for at, cell in cells {
-    invariant merged.shape == dots.shape
     invariant every each in cells[..at] { merged.at(each) == (dots.at(each) else marks.at(each)) }
 
     merged.set(cell, dots.at(cell) else marks.at(cell))

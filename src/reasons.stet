@@ -81,14 +81,8 @@ pub fn check(recipe: Recipe, start: Board, steps: [Step], answer: Board) -> Bool
   claim if result { is_worked_out(recipe, start, steps, answer) }
 
   var filled = start
-  for at, step in steps {
-    invariant if is_worked_out(recipe, filled, steps[at..], answer) {
-      is_worked_out(recipe, start, steps, answer)
-    }
-
+  for step in steps {
     if not check_step(filled, step) or not is_allowed(step.reason, recipe) { return false }
-    prove is_within_level(step.reason, recipe) and filled.shape.has(step.cell)
-    prove steps[at..][1..] == steps[at + 1..]
     filled = with_dot(filled, step.cell, step.clay)
   }
 
@@ -177,8 +171,6 @@ pub proof fn never_misleads(board: Board, step: Step, answer: Board) {
 
   (cell, clay) = (step.cell, step.clay)
   if holds(answer, cell, clay) { return }
-  prove is_empty_cell(board, cell)
-  prove holds(answer, cell, clay.other())
   supposed = with_dot(board, cell, clay.other())
   keeps_answer(board, cell, clay.other(), answer)
   match step.reason {
@@ -227,6 +219,5 @@ proof fn answer_never_clashes(board: Board, forced: [Step], clash: Clash, answer
 
   (cell, clay) = (forced[0].cell, forced[0].clay)
   tip_is_right(board, forced[0], answer)
-  keeps_answer(board, cell, clay, answer)
   answer_never_clashes(with_dot(board, cell, clay), forced[1..], clash, answer)
 }
