@@ -1,5 +1,6 @@
 #!/usr/bin/env python3
 """Looks at the pixels of sheets and keys, with everything painted that could cover something."""
+from concurrent.futures import ThreadPoolExecutor
 from itertools import product
 from xml.etree import ElementTree
 
@@ -112,10 +113,12 @@ SIZES = [(5, 5), (8, 8), (20, 20), (20, 5), (5, 20)]
 RECIPES = [(level, *size) for level in LEVELS for size in SIZES]
 RECIPES += [(LEVELS[side % 4], side, side - 3) for side in range(9, 20)]
 
-made = [
-    make(f"--level {level} --width {width} --height {height} --seed {seed}")
+options = [
+    f"--level {level} --width {width} --height {height} --seed {seed}"
     for seed, (level, width, height) in enumerate(RECIPES)
 ]
+with ThreadPoolExecutor(4) as pool:
+    made = list(pool.map(make, options))
 pictures = paint([path for paths in made for path in paths])
 for (level, _, _), (sheet, key) in zip(RECIPES, made):
     print(sheet, flush=True)
