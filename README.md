@@ -3,7 +3,7 @@
 Makes two-color grid puzzles for a pottery studio's newsletter. The reader fills every cell dark or
 light, so that each color is one piece and no two-by-two block is all one color. Each run saves two
 SVG files that fit on A4 or Letter paper: the puzzle's sheet, and a key that draws the answer as
-marbled clay.
+marbled clay. It can also save a worked solution, or give a hint to a reader who is stuck.
 
 ## Running it
 Build it with `stet build`, which writes tmp/main.
@@ -28,11 +28,44 @@ If the files were saved but their paths couldn't be printed, it's 101, or 141 fo
 Each row's puzzles can't be finished by the reasoning of the rows above it. `--explain-border` adds
 the border tip to a sheet of any level.
 
+## Worked solutions and hints
+    tmp/main --out tmp/may --seed 7 --steps               # also saves -steps.svg and -steps.txt
+    tmp/main --seed 7 --hint letter.txt --count 3         # a reader's next three steps
+
+A step fills one cell. It takes the first of these reasons that fills any cell, at its topmost cell
+and then its leftmost. For a light cell, swap the colors.
+
+1. `light would make a solid block.`
+2. `light would make a checkerboard.`
+3. `it is the last way out for a dark piece.`
+4. `it lies between dark dots on the border.`
+5. `light cannot reach it.`
+6. `every route between two dark pieces passes through it.`
+7. `suppose it were light.` This is a what-if, whose cell is chosen to keep it short:
+
+       180. Row 11, column 2 is dark: suppose it were light.
+           Then row 12, column 2 is dark: light would make a solid block.
+           But now rows 11 and 12, columns 2 and 3 make a checkerboard.
+
+The text of `--steps` has every step. Its picture is one page, with each step's color, number and a
+mark for its reason in its cell, and a legend that counts the reasons.
+
+`--hint` needs the puzzle's `--seed` and other options, can't have `--steps` or `--out`, and saves
+nothing. Its file has a line for each row, with `#` for dark, `o` for light and `.` for empty.
+Spaces, carriage returns and blank lines are ignored, and the printed dots may be left out. It
+prints every wrong cell if there are any, or `Solved.`, or else the next step or `--count` steps.
+The exit code is 2 if the grid has the wrong size, another character or a mark against a printed
+dot, and 1 if the file can't be read.
+
 ## How it works
 src/marble.stet kneads two combs into a winding answer, and src/puzzle.stet erases its cells for as
 long as src/solver.stet can restore them. The solver isn't trusted: src/deduction.stet replays each
 of its deductions, and src/beginner.stet checks a beginner's against the sheet's tips. For the
 proofs, src/meaning.stet says what the rules mean, and src/beginner.stet what the tips do.
+
+src/walkthrough.stet puts the solver's findings in a reader's order, and src/what_if.stet fits the
+puzzle's what-ifs to whatever is filled in so far. Those aren't trusted either: src/reasons.stet says
+what each reason means, and checks every step against it.
 
 ## What's proved, checked and tested
 **Checked on every run, by a check that's proved.** The program stops without saving if a puzzle
@@ -46,11 +79,23 @@ fails the check, and it's proved of any puzzle that passes that:
 - If it's intermediate, it needs no what-if. An expert's what-ifs force at most four cells each, and
   none has another inside it.
 
+Steps have a check too, and none is saved or printed unless all of them pass. It's proved of any
+that pass that:
+- Each follows from the cells filled before it, for the reason that it gives. So does each of a
+  what-if's forced cells, of which there are at most four, and its clash is where it says.
+- They end at the answer, and use only the reasons of the puzzle's level.
+
+Putting the steps into words and drawing them are only tested.
+
 **Proved:**
 - A reader who follows a tip never puts a wrong dot. This is about the tips as src/beginner.stet
   states them. Nothing but reading shows that their English says the same.
-- A sheet is saved only after the key of the same puzzle has been saved, and the program saves
-  nothing but sheets and keys. What the drawings show, and the files' names, are only tested.
+- Nor does a reader who follows a step. That's about the reasons as src/reasons.stet states them.
+- A hint gives steps only from a grid that has all of the dots and no mistake, and it saves nothing.
+  Reading the file and listing the mistakes are only tested.
+- A sheet is saved only after the key of the same puzzle has been saved, and no key or worked
+  solution is saved after it. The program saves nothing but those three. What the drawings show, the
+  files' names, and that `--steps` saves both of its files, are only tested.
 
 **Only tested:**
 - That a puzzle is found at all, has the size that the options ask for, and passes the check.
@@ -58,6 +103,12 @@ fails the check, and it's proved of any puzzle that passes that:
   intermediate or an expert one needs just the kinds of reasoning in the table. A plain reader
   (src/reader.tests) tries each level at up to 20 × 20. On an expert puzzle of that size, it's told
   at which cells to try a what-if.
+- That steps are found from any grid without a mistake, and that each takes the first reason at its
+  first cell. A plain proofreader (src/proofreader.tests) judges every printed line, from partly
+  filled grids of up to 8 × 8, and from the dots at up to 20 × 20. src/what_if.stet argues that a
+  what-if is always found.
+- That the picture of the steps shows the dots, each step and the right legend. It's read back from
+  the SVG, and test/worked.py looks at the pixels of six, in Chromium and without their color.
 - That each color has a quarter of the border.
 - That the sheet shows just the dots, and each tip's words and worked example. The tests read these
   back from the SVG at all 256 sizes.
@@ -67,11 +118,12 @@ fails the check, and it's proved of any puzzle that passes that:
 - That no line of text runs into anything or off the page. test/lettering.py measures them in
   Georgia, Liberation Serif and DejaVu Serif, as far as those are installed. It needs Chromium too.
 - That a number keeps its puzzle. 27 are pinned, at every level and from 5 × 5 to 20 × 20.
-- That a kill, a power loss or a failing disk leaves no half-written sheet or key, and no sheet
-  without its key. It may leave a hidden temporary file, which the same command removes next time.
+- That a kill, a power loss or a failing disk leaves no half-written file, and no new sheet without
+  its key and any worked solution. It may leave a hidden temporary file, which the same command
+  removes next time.
 - The options, file names, and exit codes 0 to 2. test/folders.py tries `--out` on a real disk, with
   links. Giving up on finding a puzzle is tested on a grid that's too small to ask for, since no
   options are known to cause it.
 
-The tests also count the answers to puzzles of up to 8 × 8 by a plain search. Neither that nor the
-plain reader shares any code with the program.
+The tests also count the answers to puzzles of up to 8 × 8 by a plain search. Neither that, the
+plain reader nor the proofreader shares any code with the program.
