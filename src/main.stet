@@ -70,6 +70,7 @@ claim before save_key(_, _) { save_sheet never called }
 claim before save_steps(_, _) { save_sheet never called }
 
 claim never uses files except [io.make_folders, io.save, io.read]
+claim never uses io.read except [print_hint]
 claim never uses io.save except [save_key, save_steps, save_sheet]
 
 fn save_key(made: Puzzle, folder: Path) -> Path {
