@@ -21,7 +21,8 @@ None.
 - Each clay has at least a quarter of the border's cells, so that neither frames the other.
 - A puzzle may have dots of only one color, if those are enough.
 - With one seed, each level's answer is drawn separately, and so is a beginner's with the border
-  tip. Above that level, the tip doesn't change the puzzle. Two levels may share an answer by chance.
+  tip. Above that level, the tip doesn't change the puzzle. Two levels may share an answer by
+  chance.
 - A seed is 0 to 4,294,967,295. One that's chosen at random is 1 to 999,999.
 - If 200 colorings in a row give too easy a puzzle, the program says so and exits with 1.
 - The key is saved first, then any worked solution, and the sheet last. So a failure can leave the
@@ -31,4 +32,4 @@ None.
 - A what-if is at one of the cells where the puzzle's maker needed one, and is the shortest of those
   that work so far. Its forced cells use only reasons 1 to 4, and it stops at the first clash.
 - A hint's steps are numbered from 1, however much of the grid is filled.
-- In a reader's grid, a tab, a capital O or a byte-order mark is "another character", and is refused.
+- In a reader's grid, a tab, a capital O or a byte-order mark is refused as "another character".

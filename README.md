@@ -64,8 +64,8 @@ of its deductions, and src/beginner.stet checks a beginner's against the sheet's
 proofs, src/meaning.stet says what the rules mean, and src/beginner.stet what the tips do.
 
 src/walkthrough.stet puts the solver's findings in a reader's order, and src/what_if.stet fits the
-puzzle's what-ifs to whatever is filled in so far. Those aren't trusted either: src/reasons.stet says
-what each reason means, and checks every step against it.
+puzzle's what-ifs to whatever is filled in so far. Those aren't trusted either: src/reasons.stet
+says what each reason means, and checks every step against it.
 
 ## What's proved, checked and tested
 **Checked on every run, by a check that's proved.** The program stops without saving if a puzzle
@@ -91,8 +91,8 @@ Putting the steps into words and drawing them are only tested.
 - A reader who follows a tip never puts a wrong dot. This is about the tips as src/beginner.stet
   states them. Nothing but reading shows that their English says the same.
 - Nor does a reader who follows a step. That's about the reasons as src/reasons.stet states them.
-- A hint gives steps only from a grid that has all of the dots and no mistake, and it saves nothing.
-  Reading the file and listing the mistakes are only tested.
+- A hint's steps never start from a grid with a mistake or without the printed dots, and giving a
+  hint saves nothing. Reading the options and the file, and listing the mistakes, are only tested.
 - A sheet is saved only after the key of the same puzzle has been saved, and no key or worked
   solution is saved after it. The program saves nothing but those three. What the drawings show, the
   files' names, and that `--steps` saves both of its files, are only tested.

@@ -3,7 +3,7 @@
 import ./board { Board, Clay, holds, is_checkerboard, is_empty_cell, is_open_to, is_solid }
 import ./flood { reach }
 import ./grid { Cell }
-import ./meaning { are_joined, can_travel, fits, is_answer, is_solid_block }
+import ./meaning { are_joined, can_travel, fits, is_answer }
 import ./topology
 
 // Something on a board that no answer can contain.

@@ -40,7 +40,8 @@ def check(sheet, drawing, text, picture):
         assert dots[y][x] == ".", f"step {number} fills a dot"
         for left in 0.1, 0.75:
             assert grid.shades(x + left, y + 0.55, x + left + 0.15, y + 0.9) == {clay}, number
-        assert OTHER[clay] in grid.shades(x + 0.3, y + 0.15, x + 0.7, y + 0.45), f"{number} is hidden"
+        digits = grid.shades(x + 0.3, y + 0.15, x + 0.7, y + 0.45)
+        assert OTHER[clay] in digits, f"step {number} has no number"
         mark = mark_in(grid, x, y, clay)
         assert len(mark) >= 20, f"step {number} has no mark"
         marks.setdefault(re.sub("dark|light", "", reason), []).append(mark)
