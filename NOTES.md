@@ -1,7 +1,11 @@
 # Notes
 
 ## Open questions about the spec
-None.
+1. Should a beginner's column with `--explain-border` keep the border tip? A column is meant to
+   leave out the tips, but that puzzle needs a border argument, and rule 4 says that its sheet has
+   to explain it. So this one kind of column keeps that tip. The other way is to refuse it.
+2. Above beginner, should a column made with `--explain-border` still say "with border tip" in its
+   caption? It has no tip, but for now it keeps the page's caption, which matches its key's.
 
 ## Rules that must always hold
 1. In the answer, each clay is one piece, joined along the sides of cells.
@@ -14,6 +18,9 @@ None.
 8. Every step follows, for the reason it gives, from the cells filled before it.
 9. From any grid without a mistake, the steps reach the answer by the reasoning of the puzzle's
    level.
+10. A number gives the same puzzle in a column as on a page.
+11. The column shows the puzzle's dots and no more, and none of its words run into anything or off
+    its edge.
 
 ## Other rules
 - A border argument is one about the order of the colors around the edge of the grid. A checkerboard
@@ -33,3 +40,7 @@ None.
   that work so far. Its forced cells use only reasons 1 to 4, and it stops at the first clash.
 - A hint's steps are numbered from 1, however much of the grid is filled.
 - In a reader's grid, a tab, a capital O or a byte-order mark is refused as "another character".
+- A column is a sheet, so the rules about sheets hold for it too.
+- A column's cells are as large as its width and height allow, up to the page's 16 mm.
+- A column's border tip has its words but not its example, whose dots aren't the puzzle's.
+- A caption that's too long for a column has the puzzle's number on a second line.
