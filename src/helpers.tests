@@ -40,6 +40,21 @@ pub fn number_in(svg: Str, name: Str) -> F64 {
   between(svg, " {name}=\"", "\"").to_float() else panic("{name} isn't a number")
 }
 
+pub fn texts_in(svg: Str) -> List<Text> {
+  svg.split_text("<text").list()[1..].map(text => "{between(text, ">", "<")}")
+}
+
+// The lines that divide the first rectangle into square cells.
+pub fn lines_for(svg: Str, shape: Shape) -> Text {
+  outline = between(svg, "<rect", ">")
+  (left, top) = (number_in(outline, "x"), number_in(outline, "y"))
+  size = number_in(outline, "width") / F64(shape.width)
+  (width, height) = (size * F64(shape.width), size * F64(shape.height))
+  expect number_in(outline, "height") == height
+  List.filled_by(shape.width - 1, x => "M{left + size * F64(x + 1)} {top}v{height}").join("")
+    + List.filled_by(shape.height - 1, y => "M{left} {top + size * F64(y + 1)}h{width}").join("")
+}
+
 // Reads the circles in a drawing back into a board, as they lie on its first rectangle.
 pub fn circles_in(svg: Str, shape: Shape) -> Board {
   outline = between(svg, "<rect", ">")

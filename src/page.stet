@@ -24,9 +24,14 @@ pub data Frame { shape: Shape, left: Int, top: Int, cell_size: Int }
 
 // The place for a page's main grid, centered under the heading.
 pub fn main_frame(shape: Shape, max_length: Int = max_grid_side) -> Frame {
+  centered_frame(shape, max_length / max(shape.width, shape.height), width, grid_top)
+}
+
+// `room` is the most that a cell's side may take.
+pub fn centered_frame(shape: Shape, room: Int, paper_width: Int, top: Int) -> Frame {
   // An even size puts the center of each cell on a whole number.
-  cell_size = min(max_cell_size, max_length / max(shape.width, shape.height)) / 2 * 2
-  Frame { shape, left: (width - shape.width * cell_size) / 2, top: grid_top, cell_size }
+  cell_size = min(max_cell_size, room) / 2 * 2
+  Frame { shape, left: (paper_width - shape.width * cell_size) / 2, top, cell_size }
 }
 
 pub fn Frame.width(self) -> Int { @shape.width * @cell_size }
@@ -54,21 +59,30 @@ pub fn Frame.each_dot(self, dots: Board, draw: fn(Int, Int, Clay) -> Html) -> Li
 }
 
 // Tells a reader which key goes with which sheet.
-fn caption(recipe: Recipe) -> Text {
+pub fn caption(recipe: Recipe) -> Text {
   level = recipe.level.title
   tip = if recipe.explains_border { " with border tip" } else { "" }
   "{level}{tip} · {recipe.shape.width} × {recipe.shape.height} · No. {recipe.seed}"
 }
 
-// A whole SVG file, with a heading above the body.
+// A whole page, with a heading above the body.
 pub fn document(title: Str, recipe: Recipe, height: Int, body: Html) -> Text {
-  svg: Html = """
-    <svg xmlns="http://www.w3.org/2000/svg" width="{width / 4}mm" height="{height.ceil_div(4)}mm" viewBox="0 0 {width} {height.round_up(4)}" font-family="Georgia, 'Liberation Serif', serif" fill="{ink}">
-    <title>{title}</title>
-    <rect width="100%" height="100%" fill="#fff"/>
+  contents: Html = """
     <text x="{width / 2}" y="58" font-size="36" text-anchor="middle">{title}</text>
     <text x="{width / 2}" y="88" font-size="16" font-style="italic" text-anchor="middle" fill="{accent}">{caption(recipe)}</text>
     {body}
+    """
+
+  svg_file(title, width, height, contents)
+}
+
+// The height is rounded up to a whole millimeter.
+pub fn svg_file(title: Str, paper_width: Int, height: Int, contents: Html) -> Text {
+  svg: Html = """
+    <svg xmlns="http://www.w3.org/2000/svg" width="{paper_width / 4}mm" height="{height.ceil_div(4)}mm" viewBox="0 0 {paper_width} {height.round_up(4)}" font-family="Georgia, 'Liberation Serif', serif" fill="{ink}">
+    <title>{title}</title>
+    <rect width="100%" height="100%" fill="#fff"/>
+    {contents}
     </svg>
     """
 

@@ -7,7 +7,9 @@ import ./recipe { Recipe }
 import ./solver
 import ./tips { Tip }
 
-const rules = """
+pub const title = "Two Clays, Two Pieces"
+
+pub const rules = """
   Put a dark or a light dot in every empty cell.
   Each color forms one piece, joined along the sides of cells. Corners don’t join.
   No two-by-two block is all one color.
@@ -34,7 +36,7 @@ fn draw_page(recipe: Recipe, dots: Board) -> Text {
     """
 
   height = rules_bottom + shown.size.ceil_div(2) * tip_height + 12
-  page.document("Two Clays, Two Pieces", recipe, height, body)
+  page.document(title, recipe, height, body)
 }
 
 // Lays the tips out in rows of two. One that's left over is centered.
@@ -68,7 +70,7 @@ fn draw_tip(tip: Tip, left: Int, top: Int) -> Html {
     """
 }
 
-fn draw_grid(frame: Frame, dots: Board) -> Html {
+pub fn draw_grid(frame: Frame, dots: Board) -> Html {
   """
     <path d="{frame.inner_lines()}" stroke="#b9a797" stroke-width="1"/>
     <rect x="{frame.left}" y="{frame.top}" width="{frame.width()}" height="{frame.height()}" rx="4" fill="none" stroke="{page.ink}" stroke-width="2.5"/>

@@ -1,6 +1,6 @@
 import ./board { to_text }
 import ./grid { Cell, Shape }
-import ./helpers { all_shapes, between, circles_in, number_in, scattered_dots }
+import ./helpers { all_shapes, between, circles_in, lines_for, number_in, scattered_dots, texts_in }
 import ./model { colorings_that_fit }
 import ./puzzle
 import ./recipe { Level }
@@ -18,17 +18,6 @@ test "the sheet shows the puzzle's dots, and no others" (
   expect circles_in(between(draw(made), `<g id="puzzle">`, "</g>"), shape) == made.dots
 }
 
-// The lines that divide the first rectangle into square cells.
-fn lines_for(svg: Str, shape: Shape) -> Text {
-  outline = between(svg, "<rect", ">")
-  (left, top) = (number_in(outline, "x"), number_in(outline, "y"))
-  size = number_in(outline, "width") / F64(shape.width)
-  (width, height) = (size * F64(shape.width), size * F64(shape.height))
-  expect number_in(outline, "height") == height
-  List.filled_by(shape.width - 1, x => "M{left + size * F64(x + 1)} {top}v{height}").join("")
-    + List.filled_by(shape.height - 1, y => "M{left} {top + size * F64(y + 1)}h{width}").join("")
-}
-
 test "a sheet of every size shows its dots in a ruled grid, and fits the paper" {
   for shape in all_shapes() {
     dots = scattered_dots(shape)
@@ -42,10 +31,6 @@ test "a sheet of every size shows its dots in a ruled grid, and fits the paper" 
     // No dot is drawn anywhere else, but for the 18 in the tips' examples.
     expect svg.count("<circle") == grid.count("<circle") + 18
   }
-}
-
-fn texts_in(svg: Str) -> List<Text> {
-  svg.split_text("<text").list()[1..].map(text => "{between(text, ">", "<")}")
 }
 
 test "the sheet names its puzzle and states the rules" {
