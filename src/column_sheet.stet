@@ -8,6 +8,7 @@ import ./page { Frame }
 import ./puzzle { Puzzle }
 import ./recipe { Recipe }
 import ./sheet
+import ./tips { Tip }
 
 pub const max_cells_across = 12
 
@@ -33,6 +34,7 @@ fn draw_column(recipe: Recipe, dots: Board) -> Text {
 
   caption = [wrap_caption(page.caption(recipe))]
   words = sheet.rules.lines().map(rule => wrap(rule))
+    + tips.shown_in_column(recipe).map(tip => wrap_tip(tip))
   grid_top = title_baseline + height_of(caption) + grid_gap
   below_grid = height_of(words) + margin
   frame = largest_frame(dots.shape, grid_top, max_height - below_grid)
@@ -54,6 +56,9 @@ fn largest_frame(shape: Shape, top: Int, max_bottom: Int) -> Frame {
 fn wrap(words: Str) -> Paragraph {
   wrapping.at_spaces(words, F64(max_line_length), word => F64(word.char_count()))
 }
+
+// A tip's example is left out, since a column shows no dots but the puzzle's.
+fn wrap_tip(tip: Tip) -> Paragraph { wrap("{tip.title}: {tip.words.lines().join(" ")}") }
 
 // Keeps "No." with its number.
 fn wrap_caption(caption: Str) -> Paragraph {

@@ -77,11 +77,16 @@ const expected_rules = "Put a dark or a light dot in every empty cell. "
   + "No two-by-two block is all one color. "
   + "There is exactly one answer, and you never have to guess."
 
-test "every column has the title, the page's caption and the four rules, and no tips" {
+const expected_tip = "Around the border: Once both colors touch the border, each takes one "
+  + "unbroken stretch of it. So join two border dots of one color along the edge, the way that "
+  + "avoids the other color."
+
+test "every column has the title, caption and rules, and no tip but a beginner's on the border" {
   for recipe in all_recipes() {
     svg = draw_column(recipe, scattered_dots(recipe.shape))
+    tip = if recipe.level == :beginner and recipe.explains_border { " {expected_tip}" } else { "" }
     expect texts_in(svg).join(" ")
-      == "Two Clays, Two Pieces {page.caption(recipe)} {expected_rules}"
+      == "Two Clays, Two Pieces {page.caption(recipe)} {expected_rules}{tip}"
   }
 }
 

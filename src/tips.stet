@@ -49,10 +49,17 @@ pub fn shown_for(recipe: Recipe) -> List<Tip> {
   })
 }
 
-// If a beginner's puzzle depends on a border argument, the border is among the sheet's tips.
+// A column has no tips, except that a beginner must never need a border argument that the sheet
+// doesn't explain.
+pub fn shown_in_column(recipe: Recipe) -> List<Tip> {
+  if recipe.level == :beginner and recipe.explains_border { [:border] } else { [] }
+}
+
+// If a beginner's puzzle depends on a border argument, the border is among the sheet's tips, on a
+// page and in a column.
 pub proof fn border_is_explained(made: Puzzle) {
   require made.recipe.level == :beginner
   claim if made.deductions.any(each => each.clash is :crossing(_, _, _, _)) {
-    shown_for(made.recipe).has(:border)
+    shown_for(made.recipe).has(:border) and shown_in_column(made.recipe).has(:border)
   }
 }
