@@ -3,6 +3,7 @@
 import cli
 import io
 import system
+import ./column_sheet { max_cells_across }
 import ./diagram
 import ./grid { Shape, max_side }
 import ./hint { Count, Refusal, advise, read_grid }
@@ -25,17 +26,26 @@ data Options {
   explain_border: Bool,      // explain the border argument, so that a beginner's puzzle can use it
   seed: u32?,                // the puzzle's number, which is otherwise chosen at random
   out: cli.File?,            // where to save, if not in the working folder
+  column: Bool,              // make the sheet 85 mm wide, for a puzzle up to 12 cells across
   steps: Bool,               // also save a worked solution, as a picture and as text
   hint: cli.File?,           // a reader's grid to help with, in rows of # dark, o light and . empty
   count: Count?,             // how many steps a hint gives, if more than one
 }
-  where hint is none or seed is not none, "--hint needs the puzzle's --seed",
+  where hint is none or not column, "--hint saves nothing, so it can't have --column",
+    width <= max_cells_across or not column, "--column needs a --width from 5 to 12",
+    hint is none or seed is not none, "--hint needs the puzzle's --seed",
     hint is none or out is none, "--hint saves nothing, so it can't have --out",
     hint is none or not steps, "--hint saves nothing, so it can't have --steps",
     count is none or hint is not none, "--count needs --hint"
 
 Options is cli.Cli {
   level as "--level", out as "-o --out FOLDER", hint as "--hint FILE"
+}
+
+// The two forms of a sheet, and how each one's file name ends.
+table Layout | ending: Str {
+  page       | "puzzle"
+  column     | "column"
 }
 
 // The number is printed on the sheet, so a random one is kept short enough to type.
@@ -61,7 +71,7 @@ fn file_stem(asked: Recipe) -> Text {
 }
 
 // A sheet is saved only after its own key has been, so a failure can't leave a sheet without one.
-claim before save_sheet(made, folder) {
+claim before save_sheet(made, folder, _) {
   any save_key(keyed, key_folder) returned _ { identical(keyed, made) and key_folder == folder }
 }
 
@@ -98,16 +108,27 @@ fn save_steps(made: Puzzle, folder: Path) -> (Path, Path) {
   (picture_path, text_path)
 }
 
-fn save_sheet(made: Puzzle, folder: Path) -> Path {
-  claim before io.save(_, contents, _) { contents == sheet.draw(made).bytes }
+fn save_sheet(made: Puzzle, folder: Path, layout: Layout) -> Path {
+  claim before io.save(_, contents, _) {
+    if layout == :page {
+      contents == sheet.draw(made).bytes
+    } else {
+      contents == column_sheet.draw(made).bytes
+    }
+  }
 
-  path: Path = "{folder}/{file_stem(made.recipe)}-puzzle.svg"
-  io.save(path, sheet.draw(made))
+  path: Path = "{folder}/{file_stem(made.recipe)}-{layout.ending}.svg"
+  svg = match layout {
+    :page => sheet.draw(made)
+    :column => column_sheet.draw(made)
+  }
+
+  io.save(path, svg)
   path
 }
 
-fn save(made: Puzzle, folder: Path, with_steps: Bool) {
-  claim before save_sheet(_, _) { not with_steps or save_steps returned _ }
+fn save(made: Puzzle, folder: Path, with_steps: Bool, layout: Layout) {
+  claim before save_sheet(_, _, _) { not with_steps or save_steps returned _ }
 
   io.make_folders(folder)
   key_path = save_key(made, folder)
@@ -117,14 +138,19 @@ fn save(made: Puzzle, folder: Path, with_steps: Bool) {
     steps_paths = "{picture_path}\n{text_path}\n"
   }
 
-  sheet_path = save_sheet(made, folder)
+  sheet_path = save_sheet(made, folder, layout)
   Stdout.write(system.raw_name_bytes("{sheet_path}\n{key_path}\n{steps_paths}"))
 }
 
 // Returns the exit code.
-fn make_and_save(asked: Recipe, folder: Path, with_steps: Bool = false) -> u8 {
+fn make_and_save(
+  asked: Recipe,
+  folder: Path,
+  with_steps: Bool = false,
+  layout: Layout = :page,
+) -> u8 {
   made = puzzle.make(asked) catch e { return io.report(1, "two-clays: {e}") }
-  save(made, folder, with_steps) catch e { return io.report(1, "two-clays: {e}") }
+  save(made, folder, with_steps, layout) catch e { return io.report(1, "two-clays: {e}") }
   0
 }
 
@@ -146,12 +172,24 @@ fn print_hint(asked: Recipe, file: Path, count: Count) -> u8 {
   0
 }
 
+// A --width that's too large even for a page is refused before the options are compared, in words
+// that would offer a column more cells than it can have. Returns the exit code.
+fn report_options(error: cli.Error) -> u8 {
+  is_bad_width = error.reason == :invalid and "{error.name}" == "--width"
+  if is_bad_width and Env.args().any(arg => arg == "--column") {
+    return cli.report(cli.invalid("two-clays", "--column needs a --width from 5 to 12"))
+  }
+
+  cli.report(error)
+}
+
 fn main() -> u8 {
-  options = cli.read<Options>("two-clays") catch e { return cli.report(e) }
+  options = cli.read<Options>("two-clays") catch e { return report_options(e) }
   if options.hint is some(file) {
     return print_hint(recipe_of(options), file.path(), options.count else 1)
   }
 
   folder: Path = options.out?.path() else "."
-  make_and_save(recipe_of(options), folder, options.steps)
+  layout: Layout = if options.column { :column } else { :page }
+  make_and_save(recipe_of(options), folder, options.steps, layout)
 }

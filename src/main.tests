@@ -67,10 +67,11 @@ const printed: List<(Text, Text)> = [
 ]
 
 test "a printed number and its options make the sheet that they always have" with scenarios {
+  layout = each("", " --column")
   (options, picture) = printed[each(0..printed.size)]
   dots = from_text(picture)
   with_tool(() => {
-    svg = read_file(run_command(options).stdout.lines()[0]) else panic("there's no sheet")
+    svg = read_file(run_command(options + layout).stdout.lines()[0]) else panic("there's no sheet")
     expect circles_in(between(svg, `<g id="puzzle">`, "</g>"), dots.shape) == dots
   })
 }
@@ -114,6 +115,7 @@ test "if it finds no puzzle, it says so and saves nothing" with scenarios {
 
 const small_run = "--width 5 --seed 1 -o may"
 const small_sheet = "may/clays-beginner-5x5-1-puzzle.svg"
+const small_column = "may/clays-beginner-5x5-1-column.svg"
 const small_key = "may/clays-beginner-5x5-1-key.svg"
 
 fn small_puzzle() -> Puzzle {
@@ -218,6 +220,8 @@ test "options that don't go with a hint are refused" with scenarios {
       ("--hint grid.txt", "--seed"),
       ("--seed 7 --hint grid.txt --out may", "--out"),
       ("--seed 7 --hint grid.txt --steps", "--steps"),
+      ("--column --seed 7 --hint grid.txt", "--column"),
+      ("--column --hint grid.txt", "--column"),
       ("--seed 7 --hint grid.txt --count 0", "--count"),
       ("--seed 7 --count 1", "--hint"),
     ] {
@@ -287,18 +291,76 @@ test "a worked solution that can't be saved is reported, and leaves no sheet" wi
 test "a kill, a power loss or a failing disk never leaves a sheet without its steps"
     with scenarios {
   made = small_puzzle()
+  (layout, sheet_path, whole_sheet) =
+    each(("", small_sheet, sheet.draw(made)), (" --column", small_column, column_sheet.draw(made)))
   steps = steps_from(made.dots, made)
   files: List<(Text, Text)> = [
     (small_key, key.draw(made)),
     (small_steps[0], diagram.draw(made, steps)),
     (small_steps[1], wording.describe(made.dots, steps)),
-    (small_sheet, sheet.draw(made)),
+    (sheet_path, whole_sheet),
   ]
   with_tool(() => {
-    outcome = simulate(() => run_command("{small_run} --steps"))
-    is_finished = outcome.exit_code == 0 or read_file(small_sheet) is not none
+    outcome = simulate(() => run_command("{small_run} --steps{layout}"))
+    is_finished = outcome.exit_code == 0 or read_file(sheet_path) is not none
     for (path, whole) in files {
       expect read_file(path) == whole or (read_file(path) is none and not is_finished)
     }
+  })
+}
+
+test "--column saves a column in place of the page" with scenarios {
+  (options, stem) = each(
+    ("--seed 7", "may/clays-beginner-8x8-7"),
+    ("--width 5 --height 20 --seed 0", "may/clays-beginner-5x20-0"),
+    ("--width 12 --height 5 --explain-border --seed 7", "may/clays-beginner-border-12x5-7"),
+  )
+  with_tool(() => {
+    expect run_command("--column {options} --out may")
+      == CommandResult { stdout: "{stem}-column.svg\n{stem}-key.svg\n" }
+    expect read_file("{stem}-column.svg") is some(svg) and svg.contains(`width="85mm"`)
+    expect read_file("{stem}-puzzle.svg") is none
+  })
+}
+
+test "--column leaves an earlier page alone, and saves the same key and steps" with scenarios {
+  set_time_limit(120s)
+  options = "--level expert --width 6 --height 9 --seed 41 --steps"
+  stem = "clays-expert-6x9-41"
+  with_tool(() => {
+    expect run_command("{options} --out page").exit_code == 0
+    write_file("may/{stem}-puzzle.svg", "an earlier page")
+    ends = ["column.svg", "key.svg", "steps.svg", "steps.txt"]
+    expect run_command("--column {options} --out may")
+      == CommandResult { stdout: ends.map(end => "may/{stem}-{end}\n").join("") }
+    expect read_file("may/{stem}-puzzle.svg") == "an earlier page"
+    for end in ends[1..] {
+      expect read_file("page/{stem}-{end}") is some(plain)
+        and read_file("may/{stem}-{end}") == plain
+    }
+  })
+}
+
+test "a puzzle that's too wide for a column is refused, and nothing is saved" with scenarios {
+  width = each(13, 20, 21)
+  with_tool(() => {
+    expect run_command("--column --width {width} --height 5 --seed 7 --out may") == CommandResult {
+      exit_code: 2,
+      stderr: "two-clays: --column needs a --width from 5 to 12 (see --help)\n",
+    }
+
+    for kind in ["column", "puzzle", "key"] {
+      expect read_file("may/clays-beginner-{width}x5-7-{kind}.svg") is none
+    }
+  })
+}
+
+test "a page isn't held to a column's width" with scenarios {
+  stem = "may/clays-beginner-13x5-7"
+  with_tool(() => {
+    expect run_command("--width 13 --height 5 --seed 7 --out may")
+      == CommandResult { stdout: "{stem}-puzzle.svg\n{stem}-key.svg\n" }
+    expect run_command("--width 21").stderr
+      == "two-clays: --width: must be from 5 to 20 (see --help)\n"
   })
 }
