@@ -15,6 +15,7 @@ from drawings import SVG, make
 FONTS = ["Georgia", "Liberation Serif", "DejaVu Serif"]
 LEVELS = ["beginner", "intermediate", "expert"]
 SIZES = ["--width 5", "--width 10", "--width 20 --height 5", "--width 5 --height 20"]
+COLUMN_SIZES = [f"--width {x} --height {y}" for x, y in product([5, 12], [5, 20])]
 GAP = 8  # 2 mm, beside each line and inside the page's edge
 
 
@@ -53,6 +54,17 @@ paths = [
 # These have the widest numbers in the smallest cells, and the longest line of the legend.
 paths.append(make("--width 20 --seed 1 --steps")[2])
 paths.append(make("--width 5 --height 6 --level intermediate --seed 19 --steps")[2])
+
+# A column's caption is at its widest just before it takes a second line, so each length is tried.
+columns = [
+    f"--level {level} {tip} {size} --seed 4294967295"
+    for level, tip, size in product(LEVELS, ["", "--explain-border"], COLUMN_SIZES)
+] + [
+    f"--level {level} --explain-border --width {side} --seed {10**zeros}"
+    for level, side, zeros in product(LEVELS, [5, 10], range(10))
+]
+paths += [make(f"--column {options}")[0] for options in columns]
+
 for font in FONTS:
     for path, parts in measure(paths, font).items():
         check(path, font, parts)

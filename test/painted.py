@@ -124,3 +124,12 @@ for (level, _, _), (sheet, key) in zip(RECIPES, made):
     print(sheet, flush=True)
     check_sheet(sheet, pictures[sheet], TIP_COUNTS[level])
     check_key(key, pictures[key], dots_on(sheet))
+
+# A column has no example beside a tip, so its only grid is the puzzle's.
+columns = [
+    make(f"--column --explain-border --width {width} --height {height} --seed 1")[0]
+    for width, height in [(5, 5), (8, 8), (12, 20), (12, 5), (5, 20)]
+]
+for column, picture in paint(columns).items():
+    print(column, flush=True)
+    check_sheet(column, picture, 0)
