@@ -41,6 +41,6 @@
 - A hint's steps are numbered from 1, however much of the grid is filled.
 - In a reader's grid, a tab, a capital O or a byte-order mark is refused as "another character".
 - A column is a sheet, so the rules about sheets hold for it too.
-- A column's cells are as large as its width and height allow, up to the page's 16 mm.
+- A column's cells are as large as its width and height allow, in steps of half a millimeter.
 - A column's border tip has its words but not its example, whose dots aren't the puzzle's.
 - A caption that's too long for a column has the puzzle's number on a second line.

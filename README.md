@@ -3,7 +3,8 @@
 Makes two-color grid puzzles for a pottery studio's newsletter. The reader fills every cell dark or
 light, so that each color is one piece and no two-by-two block is all one color. Each run saves two
 SVG files that fit on A4 or Letter paper: the puzzle's sheet, and a key that draws the answer as
-marbled clay. It can also save a worked solution, or give a hint to a reader who is stuck.
+marbled clay. It can also fit the sheet in one column, save a worked solution, or give a hint to a
+reader who is stuck.
 
 ## Running it
 Build it with `stet build`, which writes tmp/main.
@@ -26,7 +27,18 @@ If the files were saved but their paths couldn't be printed, it's 101, or 141 fo
 | `expert` | What-ifs that reach a clash within four forced cells | None |
 
 Each row's puzzles can't be finished by the reasoning of the rows above it. `--explain-border` adds
-the border tip to a sheet of any level.
+the border tip to a full page of any level.
+
+## One column
+    tmp/main --out tmp/may --seed 7 --column              # saves -column.svg, and not -puzzle.svg
+
+`--column` makes the sheet 85 mm wide, and only as tall as it needs, up to 240 mm. It has the same
+puzzle, title, caption and rules, in lettering of 9 points or more. Cells are at least 6 mm, so a
+puzzle more than 12 across is refused. The key and the files of `--steps` don't change, and a full
+page that was saved earlier stays as it is.
+
+A column has no tips, with one exception. A beginner's puzzle with `--explain-border` can't be
+finished without the border argument, so its column keeps that tip's words.
 
 ## Worked solutions and hints
     tmp/main --out tmp/may --seed 7 --steps               # also saves -steps.svg and -steps.txt
@@ -50,8 +62,8 @@ and then its leftmost. For a light cell, swap the colors.
 The text of `--steps` has every step. Its picture is one page, with each step's color, number and a
 mark for its reason in its cell, and a legend that counts the reasons.
 
-`--hint` needs the puzzle's `--seed` and other options, can't have `--steps` or `--out`, and saves
-nothing. Its file has a line for each row, with `#` for dark, `o` for light and `.` for empty.
+`--hint` needs the puzzle's `--seed` and other options, can't have `--steps`, `--out` or `--column`,
+and saves nothing. Its file has a line for each row: `#` for dark, `o` for light and `.` for empty.
 Spaces, carriage returns and blank lines are ignored, and the printed dots may be left out. It
 prints every wrong cell if there are any, or `Solved.`, or else the next step or `--count` steps.
 The exit code is 2 if the grid has the wrong size, another character or a mark against a printed
@@ -74,8 +86,8 @@ fails the check, and it's proved of any puzzle that passes that:
 - The answer fits the dots, and no other coloring does. This includes proofs that the checkerboard
   and border arguments hold on every grid (src/topology.stet).
 - If it's a beginner's, it can be finished a cell at a time, each by one of the tips that are chosen
-  for its sheet. So it needs no pocket, bottleneck or what-if, and no border argument unless that
-  tip is chosen. Drawing the tips is only tested.
+  for its full page. So it needs no pocket, bottleneck or what-if, and no border argument unless
+  that tip is chosen, for its column as well. Drawing the tips is only tested.
 - If it's intermediate, it needs no what-if. An expert's what-ifs force at most four cells each, and
   none has another inside it.
 
@@ -95,7 +107,8 @@ Putting the steps into words and drawing them are only tested.
   hint saves nothing. Reading the options and the file, and listing the mistakes, are only tested.
 - A sheet is saved only after the key of the same puzzle has been saved, and no key or worked
   solution is saved after it. The program saves nothing but those three. What the drawings show, the
-  files' names, and that `--steps` saves both of its files, are only tested.
+  files' names, and that `--steps` saves both of its files, are only tested. A column counts as a
+  sheet here, and that `--column` chooses it is only tested.
 
 **Only tested:**
 - That a puzzle is found at all, has the size that the options ask for, and passes the check.
@@ -110,13 +123,16 @@ Putting the steps into words and drawing them are only tested.
 - That the picture of the steps shows the dots, each step and the right legend. It's read back from
   the SVG, and test/worked.py looks at the pixels of six, in Chromium and without their color.
 - That each color has a quarter of the border.
-- That the sheet shows just the dots, and each tip's words and worked example. The tests read these
+- That the page shows just the dots, and each tip's words and worked example. The tests read these
   back from the SVG at all 256 sizes.
+- That a column shows just the dots and its words, and keeps to its sizes. The tests read these back
+  at all 128 sizes and every level, and test/painted.py looks at the pixels of five.
+- That a number gives the same puzzle and key in a column as on a page, at up to 12 × 20.
 - That the key shows the answer, with every join in sight and no stray piece, and that nothing hides
   a dot or a tip on the sheet. test/painted.py looks at the pixels of 31 puzzles of up to 20 × 20 in
   Chromium, and is skipped if there's no Chromium. The key's outline is read from the SVG as well.
-- That no line of text runs into anything or off the page. test/lettering.py measures them in
-  Georgia, Liberation Serif and DejaVu Serif, as far as those are installed. It needs Chromium too.
+- That no line of text runs into anything or off a page or a column. test/lettering.py measures them
+  in Georgia, Liberation Serif and DejaVu Serif, as far as those are installed. It needs Chromium.
 - That a number keeps its puzzle. 27 are pinned, at every level and from 5 × 5 to 20 × 20.
 - That a kill, a power loss or a failing disk leaves no half-written file, and no new sheet without
   its key and any worked solution. It may leave a hidden temporary file, which the same command
