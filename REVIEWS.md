@@ -1,0 +1,46 @@
+# Reviews
+
+## 2027-01-09, at f3ecac0 (after `--column`)
+**No bug found.**
+
+### What I tried
+- 3,512 puzzles, at all 256 sizes and every level. A checker of my own read the dots from each sheet
+  and judged every line of the worked solution: its reason, its order, and each what-if's forced
+  cells and clash. It did the same for hints from partly filled grids. The slowest run took 3 s.
+- Those that fit a column, with `--column` too: the same dots, key and steps, and the sizes.
+- 8,000 more at 5 × 5, where puzzles are scarcest. None gave up.
+- The pixels of 80 keys against their answers. I also looked at two sets of pages, and at five
+  columns in Liberation Serif and DejaVu Serif. Georgia and paper are still untried.
+- The edges of the options, and `--column` with a wrong width or with `--hint`.
+- A reader's grid that's empty, cut short, doubled, piped, behind a link or padded to 200 MB, and
+  the program's own steps as a grid.
+- Saving through links and onto them, onto a folder, with a write cut short, and 24 runs at once.
+  No file was left half written, and no new sheet was without its key.
+
+### For the owner to decide
+1. **A hint for the wrong puzzle can call right cells wrong, with no warning.** The only test that
+   the options name the reader's puzzle is a mark against a printed dot, and the dots may be left
+   out of the file. This grid has five right cells of `--seed 3 --explain-border`:
+
+       ........
+       ..o.....
+       ..o.....
+       .#......
+       ........
+       o.......
+       o.......
+       ........
+
+   `--seed 3 --hint FILE`, with `--explain-border` forgotten, prints `Row 3, column 3 is wrong.` and
+   `Row 4, column 2 is wrong.`, and exits with 0. Of 29 such grids, 15 got a hint for the other
+   puzzle, and the rest were refused. It's as the ticket asked, and typing in the dots makes it far
+   less likely. Should a hint warn when the dots are missing?
+2. **A column can promise a tip that it doesn't have** (question 2 in NOTES.md).
+   `--column --level expert --explain-border --width 5 --seed 1000` is captioned "Expert with border
+   tip", and has no tip.
+3. **A beginner's column with `--explain-border` keeps that tip** (question 1 in NOTES.md), though
+   the ticket says that a column leaves out the tips. SPEC.md needs the tip, and it fits at 12 × 20.
+4. **A beginner's column relies on the checkerboard tip without showing it.** Of seeds 1 to 100 at
+   8 × 8, 99 can't be finished by solid blocks and last ways out alone, and the four rules don't
+   mention checkerboards. It's as the ticket asked, and suits regular readers, but a new one may be
+   stuck.
