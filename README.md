@@ -80,35 +80,38 @@ puzzle's what-ifs to whatever is filled in so far. Those aren't trusted either: 
 says what each reason means, and checks every step against it.
 
 ## What's proved, checked and tested
-**Checked on every run, by a check that's proved.** The program stops without saving if a puzzle
-fails the check, and it's proved of any puzzle that passes that:
-- In its answer, each color is one piece, and no two-by-two block is all one color.
-- The answer fits the dots, and no other coloring does. This includes proofs that the checkerboard
-  and border arguments hold on every grid (src/topology.stet).
-- If it's a beginner's, it can be finished a cell at a time, each by one of the tips that are chosen
-  for its full page. So it needs no pocket, bottleneck or what-if, and no border argument unless
-  that tip is chosen, for its column as well. Drawing the tips is only tested.
-- If it's intermediate, it needs no what-if. An expert's what-ifs force at most four cells each, and
-  none has another inside it.
+The proofs are about the puzzle and its steps as the program holds them. What goes in and comes out
+is only tested: reading the options and a reader's grid, drawing the dots, tips and key, putting the
+steps into words, and naming the files.
 
-Steps have a check too, and none is saved or printed unless all of them pass. It's proved of any
-that pass that:
-- Each follows from the cells filled before it, for the reason that it gives. So does each of a
-  what-if's forced cells, of which there are at most four, and its clash is where it says.
+**Checked on every run, by a check that's proved.** The program stops without saving if a puzzle
+fails the check. For any puzzle that passes:
+- In its answer, each color is one piece, and no two-by-two block is all one color.
+- The answer fits the dots, and no other coloring does.
+- A beginner's can be finished a cell at a time, using only the tips for its full page. If it needs
+  a border argument, the border tip is chosen for both its page and its column. A column leaves out
+  the other tips, though its puzzle may still need them.
+- An intermediate one can be finished without a what-if.
+- An expert's can be finished with what-ifs that force at most four cells each, and have no other
+  what-if inside them.
+
+The steps are checked too, before any is saved or printed. For any that pass:
+- Each follows from the cells filled before it, for the reason that it gives.
+- A what-if forces at most four cells, each for the reason that it gives, and its clash is where it
+  says.
 - They end at the answer, and use only the reasons of the puzzle's level.
 
-Putting the steps into words and drawing them are only tested.
-
 **Proved:**
-- A reader who follows a tip never puts a wrong dot. This is about the tips as src/beginner.stet
-  states them. Nothing but reading shows that their English says the same.
-- Nor does a reader who follows a step. That's about the reasons as src/reasons.stet states them.
-- A hint's steps never start from a grid with a mistake or without the printed dots, and giving a
-  hint saves nothing. Reading the options and the file, and listing the mistakes, are only tested.
-- A sheet is saved only after the key of the same puzzle has been saved, and no key or worked
-  solution is saved after it. The program saves nothing but those three. What the drawings show, the
-  files' names, and that `--steps` saves both of its files, are only tested. A column counts as a
-  sheet here, and that `--column` chooses it is only tested.
+- If a reader's grid has no mistake so far, following a tip or a step never puts a wrong dot in it.
+  That includes the checkerboard and border arguments. It's proved of the tips and reasons as
+  src/beginner.stet and src/reasons.stet define them, and only reading shows that their English says
+  the same.
+- A hint's steps are worked out from a grid that has the printed dots and no mistake. That it's the
+  reader's grid, and that the hint prints the right steps, mistakes or `Solved.`, is only tested.
+- The code that gives a hint saves nothing. That `--hint` does nothing else is only tested.
+- A run saves nothing but a key, a worked solution and a sheet, which is a page or a column. The
+  sheet comes last, and only once the same puzzle's key has been saved. That `--steps` saves both of
+  its files, and that `--column` chooses the column, are only tested.
 
 **Only tested:**
 - That a puzzle is found at all, has the size that the options ask for, and passes the check.
