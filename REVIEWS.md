@@ -44,3 +44,37 @@
    8 × 8, 99 can't be finished by solid blocks and last ways out alone, and the four rules don't
    mention checkerboards. It's as the ticket asked, and suits regular readers, but a new one may be
    stuck.
+
+## 2027-01-09, at 26f2be1 (a second look, where the first didn't)
+**No bug found.** The four questions above are still open.
+
+### What I tried
+- 432 runs with a full disk, a disk error or a signal at each write, sync and rename in turn. None
+  left a half-written file, or a new sheet without its key and steps.
+- 32,989 hints on 800 expert puzzles, from the dots plus each single right cell, and plus a few.
+  Each reached the answer, and no what-if forced more than four cells.
+- The steps of 1,700 puzzles need their level's new reasoning, and none from above it.
+- 8,800 puzzles at seven sizes, for repeats and for each clay's share of the border. 160 more at
+  20 × 20, where the slowest took under 5 s.
+- Pictures placed together in a web page, three of the largest in gray, and 14 printed to PDF by
+  Chromium, each on one Letter page. Georgia, paper and layout programs are still untried.
+- Odd names for `--out`, odd ways to write a number, a working folder that's deleted or oddly named,
+  closed or full output, a pipe or a hard link at a file's name, and grids as email mangles them.
+
+### For the owner to decide
+1. **Two keys pasted into one web page garble the second.** Make `--seed 7` and
+   `--seed 7 --level expert`, and paste the text of both keys into one HTML file, in that order. In
+   Chromium the expert's key has dark bands across its light clay, which seems cut into several
+   pieces. Each file is right by itself or as an `<img>`, and nothing promises more, so I didn't
+   count it as a bug. Should it work, for a web edition with several keys?
+2. **At 5 × 5, different numbers often give the same puzzle or answer.**
+   `--width 5 --level intermediate` has the same dots for seeds 18 and 35. Seeds 1 to 500 give 406
+   puzzles and 154 answers, so twelve issues have about an 8% chance of repeating a puzzle, and 40%
+   of repeating an answer. At 8 × 8, no level repeated either in 500. Should README.md say so?
+3. **Running a number again replaces a sheet that was edited by hand, with no warning.** That
+   includes a run that only adds `--steps` later. Should it refuse to replace a file that differs?
+4. **Two sentences of README.md say slightly too much,** though nothing is lost either way:
+   - A killed run's hidden file is removed by "the same command" only if that has `--seed`. Without
+     it, the next run picks another number, and the file stays.
+   - Exit code 1 is for when "no puzzle was saved", but if the last sync fails, it comes with every
+     file in place.
