@@ -168,6 +168,10 @@ fn run_hint(options: Str, grid: Str) -> CommandResult {
 
 const empty_grid = ".....\n.....\n.....\n.....\n.....\n"
 
+fn warning_for(caption: Str) -> Text {
+  "two-clays: the grid leaves out printed dots, so check that the reader's sheet says {caption}\n"
+}
+
 test "a hint gives the next step, or as many as are asked for and remain" with scenarios {
   with_tool(() => {
     first = "1. Row 4, column 4 is light: dark would make a solid block.\n"
@@ -195,6 +199,36 @@ test "a hint names every mistake and nothing else, or says that the grid is solv
       == CommandResult { stdout: "Row 1, column 5 is wrong.\nRow 2, column 2 is wrong.\n" }
     full = "\r\no # # # #\r\no # o o #\r\no # o # #\r\no o o o #\r\n# # # # #\r\n\r\n"
     expect run_hint("--width 5 --seed 7", full) == CommandResult { stdout: "Solved.\n" }
+  })
+}
+
+test "a grid without its dots could be another puzzle's, so the hint names its own" with scenarios {
+  // These five cells are right for the puzzle with the border tip.
+  grid = "........\n..o.....\n..o.....\n.#......\n........\no.......\no.......\n........\n"
+  with_tool(() => {
+    expect run_hint("--seed 3", grid) == CommandResult {
+      stdout: "Row 3, column 3 is wrong.\nRow 4, column 2 is wrong.\n",
+      stderr: warning_for("Beginner · 8 × 8 · No. 3"),
+    }
+
+    expect run_hint("--seed 3 --explain-border --count 2", grid) == CommandResult {
+      stdout: "1. Row 5, column 1 is light: it is the last way out for a light piece.\n"
+        + "2. Row 1, column 7 is dark: it lies between dark dots on the border.\n",
+      stderr: warning_for("Beginner with border tip · 8 × 8 · No. 3"),
+    }
+  })
+}
+
+test "one missing dot is enough for a warning, and a solved grid gets it too" with scenarios {
+  step = "1. Row 4, column 4 is light: dark would make a solid block.\n"
+  warning = warning_for("Beginner · 5 × 5 · No. 7")
+  with_tool(() => {
+    expect run_hint("--width 5 --seed 7", "o....\n...o.\n..o##\noo..#\n#....\n")
+      == CommandResult { stdout: step }
+    expect run_hint("--width 5 --seed 7", "o....\n...o.\n..o##\noo..#\n.....\n")
+      == CommandResult { stdout: step, stderr: warning }
+    expect run_hint("--width 5 --seed 7", ".####\no#o.#\no#...\n..oo.\n.####\n")
+      == CommandResult { stdout: "Solved.\n", stderr: warning }
   })
 }
 
