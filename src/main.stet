@@ -3,11 +3,13 @@
 import cli
 import io
 import system
+import ./board { Board }
 import ./column_sheet { max_cells_across }
 import ./diagram
-import ./grid { Shape, max_side }
+import ./grid { Cell, Shape, max_side }
 import ./hint { Count, Refusal, advise, read_grid }
 import ./key
+import ./page
 import ./puzzle { Puzzle }
 import ./recipe { Level, Recipe }
 import ./sheet
@@ -154,9 +156,23 @@ fn make_and_save(
   0
 }
 
+spec fn has_every_dot(marks: Board, dots: Board) -> Bool {
+  every cell: Cell {
+    if dots.shape.has(cell) and dots.at(cell) is not none { marks.at(cell) == dots.at(cell) }
+  }
+}
+
+claim never uses advise except [print_hint]
+
 // Returns the exit code.
 fn print_hint(asked: Recipe, file: Path, count: Count) -> u8 {
   claim never uses files except [io.read]
+
+  // Whoever gets a hint from a grid that lacks a printed dot is told which puzzle it's for.
+  claim after advise(marks, made, _) returned _ {
+    has_every_dot(marks, made.dots)
+      or any io.print_error(line) returned _ { line.ends_with(page.caption(made.recipe)) }
+  }
 
   advice = {
     marks = read_grid(io.read(file), asked.shape)

@@ -1,7 +1,7 @@
 // These tests run the real main on a simulated machine.
 import server/scenarios { CommandResult, check_concurrent, read_file, run_command, write_file }
 import ./board { from_text, to_text }
-import ./helpers { between, circles_in }
+import ./helpers { between, circles_in, texts_in }
 import ./proofreader { proofread }
 
 fn with_tool(scene: fn()) {
@@ -229,6 +229,40 @@ test "one missing dot is enough for a warning, and a solved grid gets it too" wi
       == CommandResult { stdout: step, stderr: warning }
     expect run_hint("--width 5 --seed 7", ".####\no#o.#\no#...\n..oo.\n.####\n")
       == CommandResult { stdout: "Solved.\n", stderr: warning }
+  })
+}
+
+// What a reader has done with the cells that have no printed dot.
+type Progress = nothing | one_mistake | finished
+
+test "every hint from a grid that lacks a dot names its sheet, and is otherwise the same" (
+  level: Level,
+  explains_border: Bool,
+  seed: u32,
+  progress: Progress,
+  erasures: List<u8>,
+) with scenarios {
+  set_time_limit(120s)
+  made = puzzle.make(Recipe { shape: Shape { width: 5, height: 6 }, level, explains_border, seed })
+  cells = made.dots.shape.cells()
+  var whole = if progress == :finished { copy made.answer } else { copy made.dots }
+  if progress == :one_mistake {
+    cell = cells.filter(each => made.dots.at(each) is none)[0]
+    whole.set(cell, made.answer.at(cell).map(clay => clay.other()))
+  }
+
+  var partial = copy whole
+  dotted = cells.filter(each => made.dots.at(each) is not none)
+  for at in erasures { partial.set(dotted[at % dotted.size], none) }
+
+  tip = if explains_border { " --explain-border" } else { "" }
+  options = "--width 5 --height 6 --level {level.name} --seed {seed}{tip}"
+  warning = if erasures.is_empty() { "" } else { warning_for(texts_in(sheet.draw(made))[1]) }
+  with_tool(() => {
+    quiet = run_hint(options, to_text(whole))
+    expect quiet.exit_code == 0 and quiet.stderr == ""
+    expect run_hint(options, to_text(partial))
+      == CommandResult { stdout: quiet.stdout, stderr: warning }
   })
 }
 
