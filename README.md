@@ -69,6 +69,12 @@ prints every wrong cell if there are any, or `Solved.`, or else the next step or
 The exit code is 2 if the grid has the wrong size, another character or a mark against a printed
 dot, and 1 if the file can't be read.
 
+A hint trusts the options. With a wrong one, it's a hint for another puzzle, and may call right
+cells wrong. Typing in the printed dots is the best check on them. If the file has `.` at any of the
+puzzle's dots, the hint comes with this line on standard error:
+
+    two-clays: the grid leaves out printed dots, so check that the reader's sheet says Beginner · 8 × 8 · No. 3
+
 ## How it works
 src/marble.stet kneads two combs into a winding answer, and src/puzzle.stet erases its cells for as
 long as src/solver.stet can restore them. The solver isn't trusted: src/deduction.stet replays each
@@ -108,6 +114,9 @@ The steps are checked too, before any is saved or printed. For any that pass:
   the same.
 - A hint's steps are worked out from a grid that has the printed dots and no mistake. That it's the
   reader's grid, and that the hint prints the right steps, mistakes or `Solved.`, is only tested.
+- If the grid that was read lacks a printed dot, a hint comes with a line on standard error that
+  ends with its puzzle's caption. The line's words, and that other hints and refusals don't have it,
+  are only tested.
 - The code that gives a hint saves nothing. That `--hint` does nothing else is only tested.
 - A run saves nothing but a key, a worked solution and a sheet, which is a page or a column. The
   sheet comes last, and only once the same puzzle's key has been saved. That `--steps` saves both of

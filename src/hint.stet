@@ -1,5 +1,5 @@
 // Reads the grid of a reader who is stuck, and says what to do next.
-import ./board { Board, Clay, holds }
+import ./board { Board, Clay, holds, is_empty_cell }
 import ./grid { Cell, Shape }
 import ./puzzle { Puzzle }
 import ./walkthrough
@@ -60,6 +60,10 @@ pub fn advise(marks: Board, made: Puzzle, count: Count) -> Text {
   start = with_dots(marks, made.dots)
   steps = walkthrough.steps_from(start, made)
   if steps.is_empty() { "Solved.\n" } else { wording.describe(start, steps.first_items(count)) }
+}
+
+pub fn leaves_out_dots(marks: Board, dots: Board) -> Bool {
+  dots.shape.cells().any(cell => dots.at(cell) is not none and is_empty_cell(marks, cell))
 }
 
 // The cells that are dark on one board and light on the other, in reading order.

@@ -7,7 +7,7 @@ import ./board { Board }
 import ./column_sheet { max_cells_across }
 import ./diagram
 import ./grid { Cell, Shape, max_side }
-import ./hint { Count, Refusal, advise, read_grid }
+import ./hint { Count, Refusal, advise, leaves_out_dots, read_grid }
 import ./key
 import ./page
 import ./puzzle { Puzzle }
@@ -164,6 +164,12 @@ spec fn has_every_dot(marks: Board, dots: Board) -> Bool {
 
 claim never uses advise except [print_hint]
 
+// Only the printed dots can show that the options name some other puzzle than the reader's.
+fn warn_of_missing_dots(asked: Recipe) {
+  warning = "the grid leaves out printed dots, so check that the reader's sheet says"
+  io.print_error("two-clays: {warning} {page.caption(asked)}")
+}
+
 // Returns the exit code.
 fn print_hint(asked: Recipe, file: Path, count: Count) -> u8 {
   claim never uses files except [io.read]
@@ -176,7 +182,10 @@ fn print_hint(asked: Recipe, file: Path, count: Count) -> u8 {
 
   advice = {
     marks = read_grid(io.read(file), asked.shape)
-    advise(marks, puzzle.make(asked), count)
+    made = puzzle.make(asked)
+    text = advise(marks, made, count)
+    if leaves_out_dots(marks, made.dots) { warn_of_missing_dots(asked) }
+    text
   } catch e {
     return match e {
       Refusal(refusal) => io.report(2, "two-clays: {system.unquoted_line("{refusal}")}")

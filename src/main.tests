@@ -175,7 +175,8 @@ fn warning_for(caption: Str) -> Text {
 test "a hint gives the next step, or as many as are asked for and remain" with scenarios {
   with_tool(() => {
     first = "1. Row 4, column 4 is light: dark would make a solid block.\n"
-    expect run_hint("--width 5 --seed 7", empty_grid) == CommandResult { stdout: first }
+    expect run_hint("--width 5 --seed 7", empty_grid)
+      == CommandResult { stdout: first, stderr: warning_for("Beginner · 5 × 5 · No. 7") }
     six = run_hint("--width 5 --seed 7 --count 6", empty_grid).stdout
     expect six.starts_with(first)
     expect six.ends_with("6. Row 5, column 3 is dark: it is the last way out for a dark piece.\n")
@@ -270,6 +271,10 @@ test "a grid that can't be this puzzle's is refused" with scenarios {
   (grid, message) = each(
     (
       "o....\n...#.\n..o##\noo..#\n#....\n",
+      "row 2, column 4 goes against a printed dot; check the number and the options",
+    ),
+    (
+      ".....\n...#.\n.....\n.....\n.....\n",
       "row 2, column 4 goes against a printed dot; check the number and the options",
     ),
     (".....\n", "the grid has 1 row, but the puzzle has 5"),

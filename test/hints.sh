@@ -10,6 +10,8 @@ for row in $(seq 20); do echo ....................; done > grid.txt
 mkdir desk
 cd desk
 ln -s ../grid.txt letter
-"$PROGRAM" $puzzle --hint letter --count 400 > ../hinted
+"$PROGRAM" $puzzle --hint letter --count 400 > ../hinted 2> ../warned
 cmp ../hinted ../clays-expert-20x20-1-steps.txt
+warning="the grid leaves out printed dots, so check that the reader's sheet says"
+echo "two-clays: $warning Expert · 20 × 20 · No. 1" | cmp - ../warned
 [ "$(ls -A)" = letter ]
