@@ -49,14 +49,22 @@ def chromium():
     return path
 
 
-def run(page):
+def run(page, *extra_flags):
     """Returns the page's HTML, once its script has run."""
     Path("page.html").write_text(f'<meta charset="utf-8">{page}', encoding="utf-8")
 
     # Chromium won't start its sandbox as root, and it only opens the pictures that we just made.
     flags = ["--headless", "--no-sandbox", "--disable-gpu", "--user-data-dir=profile", "--dump-dom"]
-    command = [chromium(), *flags, Path("page.html").resolve().as_uri()]
+    command = [chromium(), *flags, *extra_flags, Path("page.html").resolve().as_uri()]
     return subprocess.run(command, capture_output=True, check=True, timeout=300).stdout.decode()
+
+
+def screenshot(page, width, height):
+    """Returns a PNG of the page's top left corner."""
+    picture = Path("page.png")
+    picture.unlink(missing_ok=True)
+    run(page, f"--screenshot={picture}", f"--window-size={width},{height}", "--hide-scrollbars")
+    return picture.read_bytes()
 
 
 def paint(paths):
