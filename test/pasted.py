@@ -28,3 +28,13 @@ def check(paths):
 
 
 check([make("--seed 7")[1], make("--seed 7 --level expert")[1]])
+
+# Keys that differ from the first in just one option, then each kind of picture and that key again.
+CHANGES = ["", "--level intermediate", "--width 9", "--height 9", "--seed 8", "--explain-border"]
+paths = [make(f"--seed 7 --height 8 {change}")[1] for change in CHANGES]
+paths += make("--seed 7 --steps")[:3] + make("--seed 7 --column")[:1]
+check(paths)
+check(paths[::-1])
+
+# The largest grid and the most lopsided ones.
+check([make(f"--seed 7 --width {x} --height {y}")[1] for x, y in [(5, 20), (20, 5), (20, 20)]])
