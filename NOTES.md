@@ -22,6 +22,7 @@
 11. The column shows the puzzle's dots and no more, and none of its words run into anything or off
     its edge.
 12. A hint from a grid that lacks a printed dot always tells me which puzzle it's for.
+13. A picture looks the same beside the program's other pictures as it does alone.
 
 ## Other rules
 - A border argument is one about the order of the colors around the edge of the grid. A checkerboard

@@ -121,6 +121,8 @@ The steps are checked too, before any is saved or printed. For any that pass:
 - A run saves nothing but a key, a worked solution and a sheet, which is a page or a column. The
   sheet comes last, and only once the same puzzle's key has been saved. That `--steps` saves both of
   its files, and that `--column` chooses the column, are only tested.
+- Puzzles that differ in number, size, level or `--explain-border` have different ids. That a key
+  names its shapes by that id, so that another key can't garble it, is only tested.
 
 **Only tested:**
 - That a puzzle is found at all, has the size that the options ask for, and passes the check.
@@ -143,6 +145,9 @@ The steps are checked too, before any is saved or printed. For any that pass:
 - That the key shows the answer, with every join in sight and no stray piece, and that nothing hides
   a dot or a tip on the sheet. test/painted.py looks at the pixels of 31 puzzles of up to 20 × 20 in
   Chromium, and is skipped if there's no Chromium. The key's outline is read from the SVG as well.
+- That a picture looks the same when its text is pasted into a web page with the program's other
+  pictures. The tests follow each reference in the SVG, and test/pasted.py compares the pixels of
+  every kind of picture, and of keys that differ in one option. It needs Chromium.
 - That no line of text runs into anything or off a page or a column. test/lettering.py measures them
   in Georgia, Liberation Serif and DejaVu Serif, as far as those are installed. It needs Chromium.
 - That a number keeps its puzzle. 27 are pinned, at every level and from 5 × 5 to 20 × 20.

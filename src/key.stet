@@ -20,19 +20,23 @@ table Streak | width: Int | on_dark: Str | on_light: Str {
 pub fn draw(made: Puzzle) -> Text {
   frame = page.main_frame(made.answer.shape)
   outline = path_data(frame, seam.outline(made.answer))
+
+  // Pictures that are pasted into one web page share their ids, so any that's referred to has to be
+  // this puzzle's own.
+  id = made.recipe.id()
   slab: Html = """
     <rect x="{frame.left}" y="{frame.top}" width="{frame.width()}" height="{frame.height()}" rx="{frame.cell_size / 3}"/>
     """
   body: Html = """
     <defs>
-    <clipPath id="slab">{slab}</clipPath>
-    <clipPath id="dark"><path d="{outline}"/></clipPath>
+    <clipPath id="slab-{id}">{slab}</clipPath>
+    <clipPath id="dark-{id}"><path d="{outline}"/></clipPath>
     </defs>
-    <g clip-path="url(#slab)">
+    <g clip-path="url(#slab-{id})">
     <g id="light-clay" fill="{page.fill(:light)}">{slab}</g>
     {draw_streaks(frame, outline, :light)}
     <path id="dark-clay" d="{outline}" fill="{page.fill(:dark)}"/>
-    <g clip-path="url(#dark)">{draw_streaks(frame, outline, :dark)}</g>
+    <g clip-path="url(#dark-{id})">{draw_streaks(frame, outline, :dark)}</g>
     <path d="{frame.inner_lines()}" stroke="#a98868" stroke-opacity="0.4"/>
     </g>
     <g fill="none" stroke="{page.ink}" stroke-width="2.5">{slab}</g>

@@ -12,6 +12,16 @@ pub table Level | title: Str {
 // One recipe always makes the same puzzle.
 pub data Recipe { shape: Shape, level: Level, explains_border: Bool, seed: u32 }
 
+// The whole recipe as one number, in which each part has its own digits.
+pub fn Recipe.id(self) -> Int {
+  tip = if @explains_border { 1 } else { 0 }
+  Int(@seed) * 1_000_000 + @shape.width * 10_000 + @shape.height * 100 + Int(@level) * 10 + tip
+}
+
+claim every one: Recipe, other: Recipe {
+  if one != other { one.id() != other.id() }
+}
+
 // The stages of learning the puzzle, each with the techniques that are new at it.
 const stages: List<List<Technique>> = [
   [:block, :checkerboard, :last_exit],
