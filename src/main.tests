@@ -396,6 +396,19 @@ test "--column saves a column in place of the page" with scenarios {
   })
 }
 
+test "an expert's or an intermediate column has the tip that its caption promises" with scenarios {
+  level = each(Level.expert, Level.intermediate)
+  stem = "may/clays-{level.name}-border-5x5-1000"
+  with_tool(() => {
+    options = "--column --level {level.name} --explain-border --width 5 --seed 1000 --out may"
+    expect run_command(options) == CommandResult { stdout: "{stem}-column.svg\n{stem}-key.svg\n" }
+    svg = read_file("{stem}-column.svg") else panic("there's no column")
+    words = texts_in(svg).join(" ")
+    expect words.contains("{level.title} with border tip")
+    expect words.contains("Around the border: Once both colors touch the border")
+  })
+}
+
 test "--column leaves an earlier page alone, and saves the same key and steps" with scenarios {
   set_time_limit(120s)
   options = "--level expert --width 6 --height 9 --seed 41 --steps"
