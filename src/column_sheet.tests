@@ -81,12 +81,14 @@ const expected_tip = "Around the border: Once both colors touch the border, each
   + "unbroken stretch of it. So join two border dots of one color along the edge, the way that "
   + "avoids the other color."
 
-test "every column has the title, caption and rules, and no tip but a beginner's on the border" {
+test "every column has the title, caption and rules, and just the tip that its caption names" {
   for recipe in all_recipes() {
     svg = draw_column(recipe, scattered_dots(recipe.shape))
-    tip = if recipe.level == :beginner and recipe.explains_border { " {expected_tip}" } else { "" }
-    expect texts_in(svg).join(" ")
-      == "Two Clays, Two Pieces {page.caption(recipe)} {expected_rules}{tip}"
+    caption = page.caption(recipe)
+    expect caption.contains("with border tip") == recipe.explains_border
+
+    tip = if recipe.explains_border { " {expected_tip}" } else { "" }
+    expect texts_in(svg).join(" ") == "Two Clays, Two Pieces {caption} {expected_rules}{tip}"
   }
 }
 

@@ -1,4 +1,5 @@
 // The techniques that a sheet can explain, and which of them it does.
+import ./page
 import ./puzzle { Puzzle }
 import ./recipe { Recipe }
 import ./solver { Technique }
@@ -53,6 +54,12 @@ pub fn shown_for(recipe: Recipe) -> List<Tip> {
 // doesn't explain.
 pub fn shown_in_column(recipe: Recipe) -> List<Tip> {
   if recipe.level == :beginner and recipe.explains_border { [:border] } else { [] }
+}
+
+// A sheet of either kind has the border tip exactly when its caption says so.
+claim every asked: Recipe {
+  shown_for(asked).has(:border) == page.caption(asked).contains("with border tip")
+    and shown_in_column(asked).has(:border) == page.caption(asked).contains("with border tip")
 }
 
 // If a beginner's puzzle depends on a border argument, the border is among the sheet's tips, on a
