@@ -1,11 +1,7 @@
 # Notes
 
 ## Open questions about the spec
-1. Should a beginner's column with `--explain-border` keep the border tip? A column is meant to
-   leave out the tips, but that puzzle needs a border argument, and rule 4 says that its sheet has
-   to explain it. So this one kind of column keeps that tip. The other way is to refuse it.
-2. Above beginner, should a column made with `--explain-border` still say "with border tip" in its
-   caption? It has no tip, but for now it keeps the page's caption, which matches its key's.
+None.
 
 ## Rules that must always hold
 1. In the answer, each clay is one piece, joined along the sides of cells.
@@ -23,6 +19,7 @@
     its edge.
 12. A hint from a grid that lacks a printed dot always tells me which puzzle it's for.
 13. A picture looks the same beside the program's other pictures as it does alone.
+14. A sheet, whether page or column, has the border tip exactly when its caption says so.
 
 ## Other rules
 - A border argument is one about the order of the colors around the edge of the grid. A checkerboard

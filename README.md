@@ -27,7 +27,7 @@ If the files were saved but their paths couldn't be printed, it's 101, or 141 fo
 | `expert` | What-ifs that reach a clash within four forced cells | None |
 
 Each row's puzzles can't be finished by the reasoning of the rows above it. `--explain-border` adds
-the border tip to a full page of any level.
+the border tip to a sheet of any level.
 
 ## One column
     tmp/main --out tmp/may --seed 7 --column              # saves -column.svg, and not -puzzle.svg
@@ -37,8 +37,7 @@ puzzle, title, caption and rules, in lettering of 9 points or more. Cells are at
 puzzle more than 12 across is refused. The key and the files of `--steps` don't change, and a full
 page that was saved earlier stays as it is.
 
-A column has no tips, with one exception. A beginner's puzzle with `--explain-border` can't be
-finished without the border argument, so its column keeps that tip's words.
+With `--explain-border`, a column of any level has the border tip's words. It has no other tips.
 
 ## Worked solutions and hints
     tmp/main --out tmp/may --seed 7 --steps               # also saves -steps.svg and -steps.txt
@@ -121,6 +120,8 @@ The steps are checked too, before any is saved or printed. For any that pass:
 - A run saves nothing but a key, a worked solution and a sheet, which is a page or a column. The
   sheet comes last, and only once the same puzzle's key has been saved. That `--steps` saves both of
   its files, and that `--column` chooses the column, are only tested.
+- The border tip is chosen for a page or a column exactly when its caption says "with border tip".
+  Drawing the caption and the tip is only tested.
 - Puzzles that differ in number, size, level or `--explain-border` have different ids. That a key
   names its shapes by that id, so that another key can't garble it, is only tested.
 

@@ -50,10 +50,9 @@ pub fn shown_for(recipe: Recipe) -> List<Tip> {
   })
 }
 
-// A column has no tips, except that a beginner must never need a border argument that the sheet
-// doesn't explain.
+// A column has only the tip that was asked for.
 pub fn shown_in_column(recipe: Recipe) -> List<Tip> {
-  if recipe.level == :beginner and recipe.explains_border { [:border] } else { [] }
+  if recipe.explains_border { [:border] } else { [] }
 }
 
 // A sheet of either kind has the border tip exactly when its caption says so.
