@@ -327,6 +327,23 @@ test "--steps saves two more files, and the same sheet and key" with scenarios {
   })
 }
 
+test "a run replaces a sheet that was edited by hand, and --help says so" with scenarios {
+  shape = Shape { width: 8, height: 8 }
+  made = puzzle.make(Recipe { shape, level: :beginner, explains_border: false, seed: 7 })
+  stem = "may/clays-beginner-8x8-7"
+  with_tool(() => {
+    write_file("{stem}-puzzle.svg", "edited by hand\n")
+    write_file("{stem}-edited.svg", "edited by hand\n")
+    paths = ["puzzle.svg", "key.svg", "steps.svg", "steps.txt"].map(end => "{stem}-{end}\n")
+    expect run_command("--seed 7 --steps --out may") == CommandResult { stdout: paths.join("") }
+    expect read_file("{stem}-puzzle.svg") == sheet.draw(made)
+    expect read_file("{stem}-edited.svg") == "edited by hand\n"
+
+    help = run_command("--help").stdout.lines().join(" ")
+    expect help.contains("replaces files of the same names, so an edited copy needs another name")
+  })
+}
+
 test "the worked solution is the one that hints give from an empty grid" with scenarios {
   set_time_limit(120s)
   shape = Shape { width: 5, height: 5 }
