@@ -16,7 +16,12 @@ Build it with `stet build`, which writes tmp/main.
 It prints the paths, such as tmp/may/clays-beginner-border-8x8-7-puzzle.svg and the same with
 -key.svg. Without `--out`, they go in the working folder. A side is 5 to 20 cells, and the largest
 expert puzzle takes a few seconds. The number on a sheet is its `--seed`, and with the same options
-it makes the same puzzle again. The exit code is 2 for a wrong option, and 1 if no puzzle was saved.
+it makes the same puzzle again.
+
+A run replaces files of the same names, so an edited copy needs another name. That includes a run
+that only adds `--steps`, which saves the sheet and the key again.
+
+The exit code is 2 for a wrong option, and 1 if no puzzle was saved.
 If the files were saved but their paths couldn't be printed, it's 101, or 141 for a closed pipe.
 
 | Level | The reasoning that it adds | Tips on the sheet |

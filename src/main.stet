@@ -21,6 +21,7 @@ type PuzzleSide = Int where 5 <= it <= max_side, "must be from 5 to 20"
 
 // Makes a puzzle, saves its sheet and its key as SVG files, and prints their paths. With --hint, it
 // helps a reader who is stuck instead.
+// A run replaces files of the same names, so an edited copy needs another name.
 data Options {
   width: PuzzleSide = 8,     // cells across, from 5 to 20
   height: PuzzleSide?,       // cells down, if not the same as across
