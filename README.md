@@ -21,8 +21,10 @@ it makes the same puzzle again.
 A run replaces files of the same names, so an edited copy needs another name. That includes a run
 that only adds `--steps`, which saves the sheet and the key again.
 
-The exit code is 2 for a wrong option, and 1 if no puzzle was saved.
-If the files were saved but their paths couldn't be printed, it's 101, or 141 for a closed pipe.
+The exit code is 2 for a wrong option, and 1 if no puzzle was found or saving met an error. After
+such an error, some or even all of the files may be in place, but they may not be safely on the
+disk. If the files were saved but their paths couldn't be printed, it's 101, or 141 for a closed
+pipe.
 
 | Level | The reasoning that it adds | Tips on the sheet |
 |-|-|-|
@@ -158,8 +160,10 @@ The steps are checked too, before any is saved or printed. For any that pass:
   in Georgia, Liberation Serif and DejaVu Serif, as far as those are installed. It needs Chromium.
 - That a number keeps its puzzle. 27 are pinned, at every level and from 5 × 5 to 20 × 20.
 - That a kill, a power loss or a failing disk leaves no half-written file, and no new sheet without
-  its key and any worked solution. It may leave a hidden temporary file, which the same command
-  removes next time.
+  its key and any worked solution. It may leave a hidden temporary file, whose name ends in
+  `.saving~`. A later run removes that only if it saves the same file, so it needs the same
+  `--seed`, options and folder. A run without `--seed` picks a new number, and the hidden file stays
+  until you delete it.
 - The options, file names, and exit codes 0 to 2. test/folders.py tries `--out` on a real disk, with
   links. Giving up on finding a puzzle is tested on a grid that's too small to ask for, since no
   options are known to cause it.

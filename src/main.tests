@@ -1,5 +1,7 @@
 // These tests run the real main on a simulated machine.
-import server/scenarios { CommandResult, check_concurrent, read_file, run_command, write_file }
+import server/scenarios {
+  CommandResult, check_concurrent, main_host, read_file, run_command, write_file,
+}
 import ./board { from_text, to_text }
 import ./helpers { between, circles_in, texts_in }
 import ./proofreader { proofread }
@@ -151,9 +153,22 @@ test "a kill, a power loss or a failing disk never leaves a sheet without its ke
       expect left.0 is none or left.0 == whole_key
     }
 
-    // Running it again finishes the work.
+    // Running it again finishes the work, and removes any temporary file.
     expect run_command(small_run).exit_code == 0
     expect read_file(small_key) == whole_key and read_file(small_sheet) == whole_sheet
+    expect main_host().edit_disk(disk => disk.files.count((path, _) => path.contains("may/"))) == 2
+  })
+}
+
+test "a disk error at the very end is reported, though both files are in place" with scenarios {
+  made = small_puzzle()
+  scenarios.run(main, autostart: false, () => {
+    // Each file is synced, and then its folder is.
+    main_host().edit_disk(disk => disk.syncs_before_failure = 3)
+    outcome = run_command("--width 5 --seed 1")
+    expect outcome.exit_code == 1 and outcome.stdout == ""
+    expect read_file("clays-beginner-5x5-1-key.svg") == key.draw(made)
+    expect read_file("clays-beginner-5x5-1-puzzle.svg") == sheet.draw(made)
   })
 }
 
