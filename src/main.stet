@@ -85,6 +85,7 @@ claim before save_steps(_, _) { save_sheet never called }
 claim never uses files except [io.make_folders, io.save, io.read]
 claim never uses io.read except [print_hint]
 claim never uses io.save except [save_key, save_steps, save_sheet]
+claim never uses advise except [print_hint]
 
 fn save_key(made: Puzzle, folder: Path) -> Path {
   claim before io.save(_, contents, is_durable) { contents == key.draw(made).bytes and is_durable }
@@ -163,8 +164,6 @@ spec fn has_every_dot(marks: Board, dots: Board) -> Bool {
   }
 }
 
-claim never uses advise except [print_hint]
-
 // Only the printed dots can show that the options name some other puzzle than the reader's.
 fn warn_of_missing_dots(asked: Recipe) {
   warning = "the grid leaves out printed dots, so check that the reader's sheet says"
@@ -174,6 +173,11 @@ fn warn_of_missing_dots(asked: Recipe) {
 // Returns the exit code.
 fn print_hint(asked: Recipe, file: Path, count: Count) -> u8 {
   claim never uses files except [io.read]
+
+  // The advice is about the grid as it was read, and the puzzle that was asked for.
+  claim before advise(marks, made, _) {
+    made.recipe == asked and any read_grid(_, _) returned typed { identical(typed, marks) }
+  }
 
   // Whoever gets a hint from a grid that lacks a printed dot is told which puzzle it's for.
   claim after advise(marks, made, _) returned _ {
