@@ -78,6 +78,14 @@ test "a printed number and its options make the sheet that they always have" wit
   })
 }
 
+test "--height alone leaves the width at 8" with scenarios {
+  stem = "./clays-beginner-8x5-7"
+  with_tool(() => {
+    expect run_command("--seed 7 --height 5")
+      == CommandResult { stdout: "{stem}-puzzle.svg\n{stem}-key.svg\n" }
+  })
+}
+
 test "an option that's out of range is refused" with scenarios {
   with_tool(() => {
     for option in [
@@ -88,6 +96,25 @@ test "an option that's out of range is refused" with scenarios {
       expect refusal.exit_code == 2 and refusal.stdout == ""
       expect refusal.stderr.contains(option.cut(' ').0)
     }
+  })
+}
+
+test "a refusal gives the first thing that's wrong, and a column's own range of widths"
+    with scenarios {
+  (options, message) = each(
+    ("--seed 7 --count 2", "--count needs --hint"),
+    ("--width 21 --seed 7 --column", "--column needs a --width from 5 to 12"),
+    ("--width 4 --column", "--column needs a --width from 5 to 12"),
+    ("--level x --width 21 --column", "--column needs a --width from 5 to 12"),
+    ("--level x --width 21", "--width: must be from 5 to 20"),
+    ("--width x --column", "--width has to be an integer"),
+    ("--width 13 --height 21 --column", "--height: must be from 5 to 20"),
+    ("--width 13 --column --hint grid.txt", "--hint saves nothing, so it can't have --column"),
+    ("--width 21 --column --hint grid.txt", "--column needs a --width from 5 to 12"),
+  )
+  with_tool(() => {
+    expect run_command(options)
+      == CommandResult { exit_code: 2, stderr: "two-clays: {message} (see --help)\n" }
   })
 }
 
@@ -209,6 +236,28 @@ test "a hint gives the next step, or as many as are asked for and remain" with s
   })
 }
 
+test "a hint spells out a what-if, which counts as one step" with scenarios {
+  cut_off = """
+    1. Row 2, column 3 is dark: suppose it were light.
+        Then row 3, column 3 is dark: light would make a solid block.
+        Then row 3, column 4 is light: dark would make a solid block.
+        But now the dark dot at row 3, column 3 is cut off from the dark dot at row 1, column 1.
+    2. Row 2, column 4 is light: dark would make a solid block.
+    """
+  crossing = "1. Row 6, column 4 is dark: suppose it were light.\n"
+    + "    Then row 6, column 3 is dark: light would make a solid block.\n"
+    + "    But now the colors take turns around the border: light dot at row 6, column 4; dark dot "
+    + "at row 6, column 3; light dot at row 6, column 2; dark dot at row 2, column 1.\n"
+  with_tool(() => {
+    small = "####.\n#o...\n#o...\n#o##o\n#oooo\n"
+    expect run_hint("--width 5 --level expert --seed 7 --count 2", small)
+      == CommandResult { stdout: "{cut_off}\n" }
+    larger = "......\n#..#..\n...#..\n.#o#..\n..oo..\n.o....\n"
+    expect run_hint("--width 6 --level expert --seed 5", larger)
+      == CommandResult { stdout: crossing }
+  })
+}
+
 test "a hint names every mistake and nothing else, or says that the grid is solved" with scenarios {
   with_tool(() => {
     expect run_hint("--width 5 --seed 7 --count 3", "o#..o\n.o.o.\n..o##\noo..#\n#...#\n")
@@ -294,6 +343,8 @@ test "a grid that can't be this puzzle's is refused" with scenarios {
     ),
     (".....\n", "the grid has 1 row, but the puzzle has 5"),
     (".....\n..x..\n.....\n.....\n.....\n", "row 2, column 3 isn't #, o or ."),
+    ("o....\n...O.\n..o##\noo..#\n#....\n", "row 2, column 4 isn't #, o or ."),
+    ("o....\n...o.\n\n..o#\noo..#\n#....\n", "row 3 has 4 cells, but the puzzle's rows have 5"),
   )
   with_tool(() => {
     expect run_hint("--width 5 --seed 7", grid)
