@@ -1,70 +1,25 @@
-// Two Clays, Two Pieces: a maker of two-color grid puzzles. This is the only module that uses
-// ports.
+// Two Clays, Two Pieces: a maker of two-color grid puzzles.
 import cli
 import io
 import system
 import ./board { Board }
-import ./column_sheet { max_cells_across }
+import ./column_sheet
 import ./diagram
-import ./grid { Cell, Shape, max_side }
+import ./grid { Cell }
 import ./hint { Count, Refusal, advise, leaves_out_dots, read_grid }
 import ./key
+import ./options { command_name, read_options }
 import ./page
 import ./puzzle { Puzzle }
-import ./recipe { Level, Recipe }
+import ./recipe { Recipe }
 import ./sheet
 import ./walkthrough { steps_from }
 import ./wording
-
-// Smaller grids have too few colorings to make puzzles of every level.
-type PuzzleSide = Int where 5 <= it <= max_side, "must be from 5 to 20"
-
-// Makes a puzzle, saves its sheet and its key as SVG files, and prints their paths. With --hint, it
-// helps a reader who is stuck instead.
-// A run replaces files of the same names, so an edited copy needs another name.
-data Options {
-  width: PuzzleSide = 8,     // cells across, from 5 to 20
-  height: PuzzleSide?,       // cells down, if not the same as across
-  level: Level = :beginner,  // how hard the reasoning gets
-  explain_border: Bool,      // explain the border argument, so that a beginner's puzzle can use it
-  seed: u32?,                // the puzzle's number, which is otherwise chosen at random
-  out: cli.File?,            // where to save, if not in the working folder
-  column: Bool,              // make the sheet 85 mm wide, for a puzzle up to 12 cells across
-  steps: Bool,               // also save a worked solution, as a picture and as text
-  hint: cli.File?,           // a reader's grid to help with, in rows of # dark, o light and . empty
-  count: Count?,             // how many steps a hint gives, if more than one
-}
-  where hint is none or not column, "--hint saves nothing, so it can't have --column",
-    width <= max_cells_across or not column, "--column needs a --width from 5 to 12",
-    hint is none or seed is not none, "--hint needs the puzzle's --seed",
-    hint is none or out is none, "--hint saves nothing, so it can't have --out",
-    hint is none or not steps, "--hint saves nothing, so it can't have --steps",
-    count is none or hint is not none, "--count needs --hint"
-
-Options is cli.Cli {
-  level as "--level", out as "-o --out FOLDER", hint as "--hint FILE"
-}
 
 // The two forms of a sheet, and how each one's file name ends.
 table Layout | ending: Str {
   page       | "puzzle"
   column     | "column"
-}
-
-// The number is printed on the sheet, so a random one is kept short enough to type.
-fn random_seed() -> u32 {
-  claim 1 <= result <= 999_999
-
-  u32(1 + Random.below(999_999))
-}
-
-fn recipe_of(options: Options) -> Recipe {
-  Recipe {
-    shape: Shape { width: options.width, height: options.height else options.width },
-    level: options.level,
-    explains_border: options.explain_border,
-    seed: options.seed else random_seed(),
-  }
 }
 
 // The name holds the whole recipe, so that one puzzle never replaces another.
@@ -153,8 +108,8 @@ fn make_and_save(
   with_steps: Bool = false,
   layout: Layout = :page,
 ) -> u8 {
-  made = puzzle.make(asked) catch e { return io.report(1, "two-clays: {e}") }
-  save(made, folder, with_steps, layout) catch e { return io.report(1, "two-clays: {e}") }
+  made = puzzle.make(asked) catch e { return report(1, "{e}") }
+  save(made, folder, with_steps, layout) catch e { return report(1, "{e}") }
   0
 }
 
@@ -167,7 +122,7 @@ spec fn has_every_dot(marks: Board, dots: Board) -> Bool {
 // Only the printed dots can show that the options name some other puzzle than the reader's.
 fn warn_of_missing_dots(asked: Recipe) {
   warning = "the grid leaves out printed dots, so check that the reader's sheet says"
-  io.print_error("two-clays: {warning} {page.caption(asked)}")
+  io.print_error("{command_name}: {warning} {page.caption(asked)}")
 }
 
 // Returns the exit code.
@@ -193,8 +148,8 @@ fn print_hint(asked: Recipe, file: Path, count: Count) -> u8 {
     text
   } catch e {
     return match e {
-      Refusal(refusal) => io.report(2, "two-clays: {system.unquoted_line("{refusal}")}")
-      else => io.report(1, "two-clays: {e}")
+      Refusal(refusal) => report(2, system.unquoted_line("{refusal}"))
+      else => report(1, "{e}")
     }
   }
 
@@ -202,24 +157,18 @@ fn print_hint(asked: Recipe, file: Path, count: Count) -> u8 {
   0
 }
 
-// A --width that's too large even for a page is refused before the options are compared, in words
-// that would offer a column more cells than it can have. Returns the exit code.
-fn report_options(error: cli.Error) -> u8 {
-  is_bad_width = error.reason == :invalid and "{error.name}" == "--width"
-  if is_bad_width and Env.args().any(arg => arg == "--column") {
-    return cli.report(cli.invalid("two-clays", "--column needs a --width from 5 to 12"))
-  }
-
-  cli.report(error)
+// Prints the problem on standard error, and returns `code`.
+fn report(code: u8, problem: LogLine) -> u8 {
+  io.report(code, "{system.unquoted_line(command_name)}: {problem}")
 }
 
 fn main() -> u8 {
-  options = cli.read<Options>("two-clays") catch e { return report_options(e) }
+  options = read_options() catch e { return cli.report(e) }
   if options.hint is some(file) {
-    return print_hint(recipe_of(options), file.path(), options.count else 1)
+    return print_hint(options.to_recipe(), file.path(), options.count else 1)
   }
 
   folder: Path = options.out?.path() else "."
   layout: Layout = if options.column { :column } else { :page }
-  make_and_save(recipe_of(options), folder, options.steps, layout)
+  make_and_save(options.to_recipe(), folder, options.steps, layout)
 }

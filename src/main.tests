@@ -3,8 +3,10 @@ import server/scenarios {
   CommandResult, check_concurrent, main_host, read_file, run_command, write_file,
 }
 import ./board { from_text, to_text }
+import ./grid { Shape }
 import ./helpers { between, circles_in, texts_in }
 import ./proofreader { proofread }
+import ./recipe { Level }
 
 fn with_tool(scene: fn()) {
   scenarios.run(main, autostart: false, files: [("notes.txt", "glazes")], scene)
@@ -108,6 +110,7 @@ test "a refusal gives the first thing that's wrong, and a column's own range of 
     ("--level x --width 21 --column", "--column needs a --width from 5 to 12"),
     ("--level x --width 21", "--width: must be from 5 to 20"),
     ("--width x --column", "--width has to be an integer"),
+    ("--width 13 --count 2 --column", "--column needs a --width from 5 to 12"),
     ("--width 13 --height 21 --column", "--height: must be from 5 to 20"),
     ("--width 13 --column --hint grid.txt", "--hint saves nothing, so it can't have --column"),
     ("--width 21 --column --hint grid.txt", "--column needs a --width from 5 to 12"),
