@@ -4,4 +4,4 @@ stet 55 sha384:26ddffcae810c9e652173bd82c143449b901fbec22662ef3d37be99e9c436ea6b
 // The working folder itself isn't listed, or --out couldn't be a link that leads out of it.
 limits src/main.stet
   may edit args, clays-*.svg, clays-*-steps.txt
-  only src/main may use files
+  only src/main, src/saving may use files

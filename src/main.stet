@@ -3,113 +3,37 @@ import cli
 import io
 import system
 import ./board { Board }
-import ./column_sheet
-import ./diagram
 import ./grid { Cell }
 import ./hint { Count, Refusal, advise, leaves_out_dots, read_grid }
-import ./key
 import ./options { command_name, read_options }
 import ./page
-import ./puzzle { Puzzle }
+import ./puzzle
 import ./recipe { Recipe }
-import ./sheet
-import ./walkthrough { steps_from }
-import ./wording
-
-// The two forms of a sheet, and how each one's file name ends.
-table Layout | ending: Str {
-  page       | "puzzle"
-  column     | "column"
-}
-
-// The name holds the whole recipe, so that one puzzle never replaces another.
-fn file_stem(asked: Recipe) -> Text {
-  tip = if asked.explains_border { "-border" } else { "" }
-  "clays-{asked.level.name}{tip}-{asked.shape.width}x{asked.shape.height}-{asked.seed}"
-}
+import ./saving { Layout }
 
 // A sheet is saved only after its own key has been, so a failure can't leave a sheet without one.
-claim before save_sheet(made, folder, _) {
-  any save_key(keyed, key_folder) returned _ { identical(keyed, made) and key_folder == folder }
+claim before saving.save_sheet(made, folder, _) {
+  any saving.save_key(keyed, key_folder) returned _ {
+    identical(keyed, made) and key_folder == folder
+  }
 }
 
 // The sheet comes last.
-claim before save_key(_, _) { save_sheet never called }
-claim before save_steps(_, _) { save_sheet never called }
+claim before saving.save_key(_, _) { saving.save_sheet never called }
+claim before saving.save_steps(_, _) { saving.save_sheet never called }
 
 claim never uses files except [io.make_folders, io.save, io.read]
 claim never uses io.read except [print_hint]
-claim never uses io.save except [save_key, save_steps, save_sheet]
+claim never uses io.save except [saving.save_key, saving.save_steps, saving.save_sheet]
 claim never uses advise except [print_hint]
 
-fn save_key(made: Puzzle, folder: Path) -> Path {
-  claim before io.save(_, contents, is_durable) { contents == key.draw(made).bytes and is_durable }
-  claim if succeeds { io.save returned _ }
-
-  path: Path = "{folder}/{file_stem(made.recipe)}-key.svg"
-  io.save(path, key.draw(made))
-  path
-}
-
-// Returns the paths of the picture and the text.
-fn save_steps(made: Puzzle, folder: Path) -> (Path, Path) {
-  claim before io.save(_, contents, is_durable) {
-    is_durable
-      and (contents == diagram.draw(made, steps_from(made.dots, made)).bytes
-        or contents == wording.describe(made.dots, steps_from(made.dots, made)).bytes)
-  }
-
-  steps = steps_from(made.dots, made)
-  picture_path: Path = "{folder}/{file_stem(made.recipe)}-steps.svg"
-  text_path: Path = "{folder}/{file_stem(made.recipe)}-steps.txt"
-  io.save(picture_path, diagram.draw(made, steps))
-  io.save(text_path, wording.describe(made.dots, steps))
-  (picture_path, text_path)
-}
-
-fn save_sheet(made: Puzzle, folder: Path, layout: Layout) -> Path {
-  claim before io.save(_, contents, _) {
-    if layout == :page {
-      contents == sheet.draw(made).bytes
-    } else {
-      contents == column_sheet.draw(made).bytes
-    }
-  }
-
-  path: Path = "{folder}/{file_stem(made.recipe)}-{layout.ending}.svg"
-  svg = match layout {
-    :page => sheet.draw(made)
-    :column => column_sheet.draw(made)
-  }
-
-  io.save(path, svg)
-  path
-}
-
-fn save(made: Puzzle, folder: Path, with_steps: Bool, layout: Layout) {
-  claim before save_sheet(_, _, _) { not with_steps or save_steps returned _ }
-
-  io.make_folders(folder)
-  key_path = save_key(made, folder)
-  var steps_paths = ""
-  if with_steps {
-    (picture_path, text_path) = save_steps(made, folder)
-    steps_paths = "{picture_path}\n{text_path}\n"
-  }
-
-  sheet_path = save_sheet(made, folder, layout)
-  Stdout.write(system.raw_name_bytes("{sheet_path}\n{key_path}\n{steps_paths}"))
-}
-
 // Returns the exit code.
-fn make_and_save(
-  asked: Recipe,
-  folder: Path,
-  with_steps: Bool = false,
-  layout: Layout = :page,
-) -> u8 {
-  made = puzzle.make(asked) catch e { return report(1, "{e}") }
-  save(made, folder, with_steps, layout) catch e { return report(1, "{e}") }
+fn make_and_save(asked: Recipe, folder: Path, layout: Layout, with_steps: Bool) -> u8 {
+  paths = saving.save(puzzle.make(asked), folder, layout, with_steps) catch e {
+    return report(1, "{e}")
+  }
+
+  Stdout.write(system.raw_name_bytes(paths.map(path => "{path}\n").join("")))
   0
 }
 
@@ -170,5 +94,5 @@ fn main() -> u8 {
 
   folder: Path = options.out?.path() else "."
   layout: Layout = if options.column { :column } else { :page }
-  make_and_save(options.to_recipe(), folder, options.steps, layout)
+  make_and_save(options.to_recipe(), folder, layout, options.steps)
 }

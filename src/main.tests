@@ -3,10 +3,17 @@ import server/scenarios {
   CommandResult, check_concurrent, main_host, read_file, run_command, write_file,
 }
 import ./board { from_text, to_text }
+import ./column_sheet
+import ./diagram
 import ./grid { Shape }
 import ./helpers { between, circles_in, texts_in }
+import ./key
 import ./proofreader { proofread }
+import ./puzzle { Puzzle }
 import ./recipe { Level }
+import ./sheet
+import ./walkthrough { steps_from }
+import ./wording
 
 fn with_tool(scene: fn()) {
   scenarios.run(main, autostart: false, files: [("notes.txt", "glazes")], scene)
@@ -132,7 +139,8 @@ test "a folder that can't be written is reported" with scenarios {
 // No options are known that make it give up, so this asks for a smaller grid than they allow.
 fn ask_too_much() -> u8 {
   shape = Shape { width: 2, height: 2 }
-  make_and_save(Recipe { shape, level: :intermediate, explains_border: false, seed: 1 }, ".")
+  asked = Recipe { shape, level: :intermediate, explains_border: false, seed: 1 }
+  make_and_save(asked, ".", :page, with_steps: false)
 }
 
 test "if it finds no puzzle, it says so and saves nothing" with scenarios {
