@@ -1,6 +1,7 @@
 // Reads the grid of a reader who is stuck, and says what to do next.
 import ./board { Board, Clay, holds, is_empty_cell }
 import ./grid { Cell, Shape }
+import ./page
 import ./puzzle { Puzzle }
 import ./walkthrough
 import ./wording { row_and_column }
@@ -62,7 +63,20 @@ pub fn advise(marks: Board, made: Puzzle, count: Count) -> Text {
   if steps.is_empty() { "Solved.\n" } else { wording.describe(start, steps.first_items(count)) }
 }
 
-pub fn leaves_out_dots(marks: Board, dots: Board) -> Bool {
+pub spec fn has_every_dot(marks: Board, dots: Board) -> Bool {
+  every cell: Cell {
+    if dots.shape.has(cell) and dots.at(cell) is not none { marks.at(cell) == dots.at(cell) }
+  }
+}
+
+// Only the printed dots can show that the options name some other puzzle than the reader's.
+pub fn warning_for(marks: Board, made: Puzzle) -> Text? {
+  if not leaves_out_dots(marks, made.dots) { return none }
+  caption = page.caption(made.recipe)
+  "the grid leaves out printed dots, so check that the reader's sheet says {caption}"
+}
+
+fn leaves_out_dots(marks: Board, dots: Board) -> Bool {
   dots.shape.cells().any(cell => dots.at(cell) is not none and is_empty_cell(marks, cell))
 }
 

@@ -2,9 +2,7 @@
 import cli
 import io
 import system
-import ./board { Board }
-import ./grid { Cell }
-import ./hint { Count, Refusal, advise, leaves_out_dots, read_grid }
+import ./hint { Count, Refusal, advise, has_every_dot, read_grid, warning_for }
 import ./options { command_name, read_options }
 import ./page
 import ./puzzle
@@ -37,18 +35,6 @@ fn make_and_save(asked: Recipe, folder: Path, layout: Layout, with_steps: Bool) 
   0
 }
 
-spec fn has_every_dot(marks: Board, dots: Board) -> Bool {
-  every cell: Cell {
-    if dots.shape.has(cell) and dots.at(cell) is not none { marks.at(cell) == dots.at(cell) }
-  }
-}
-
-// Only the printed dots can show that the options name some other puzzle than the reader's.
-fn warn_of_missing_dots(asked: Recipe) {
-  warning = "the grid leaves out printed dots, so check that the reader's sheet says"
-  io.print_error("{command_name}: {warning} {page.caption(asked)}")
-}
-
 // Returns the exit code.
 fn print_hint(asked: Recipe, file: Path, count: Count) -> u8 {
   claim never uses files except [io.read]
@@ -68,7 +54,7 @@ fn print_hint(asked: Recipe, file: Path, count: Count) -> u8 {
     marks = read_grid(io.read(file), asked.shape)
     made = puzzle.make(asked)
     text = advise(marks, made, count)
-    if leaves_out_dots(marks, made.dots) { warn_of_missing_dots(asked) }
+    if warning_for(marks, made) is some(warning) { io.print_error("{command_name}: {warning}") }
     text
   } catch e {
     return match e {

@@ -221,7 +221,7 @@ fn run_hint(options: Str, grid: Str) -> CommandResult {
 
 const empty_grid = ".....\n.....\n.....\n.....\n.....\n"
 
-fn warning_for(caption: Str) -> Text {
+fn warning_line(caption: Str) -> Text {
   "two-clays: the grid leaves out printed dots, so check that the reader's sheet says {caption}\n"
 }
 
@@ -229,7 +229,7 @@ test "a hint gives the next step, or as many as are asked for and remain" with s
   with_tool(() => {
     first = "1. Row 4, column 4 is light: dark would make a solid block.\n"
     expect run_hint("--width 5 --seed 7", empty_grid)
-      == CommandResult { stdout: first, stderr: warning_for("Beginner · 5 × 5 · No. 7") }
+      == CommandResult { stdout: first, stderr: warning_line("Beginner · 5 × 5 · No. 7") }
     six = run_hint("--width 5 --seed 7 --count 6", empty_grid).stdout
     expect six.starts_with(first)
     expect six.ends_with("6. Row 5, column 3 is dark: it is the last way out for a dark piece.\n")
@@ -284,20 +284,20 @@ test "a grid without its dots could be another puzzle's, so the hint names its o
   with_tool(() => {
     expect run_hint("--seed 3", grid) == CommandResult {
       stdout: "Row 3, column 3 is wrong.\nRow 4, column 2 is wrong.\n",
-      stderr: warning_for("Beginner · 8 × 8 · No. 3"),
+      stderr: warning_line("Beginner · 8 × 8 · No. 3"),
     }
 
     expect run_hint("--seed 3 --explain-border --count 2", grid) == CommandResult {
       stdout: "1. Row 5, column 1 is light: it is the last way out for a light piece.\n"
         + "2. Row 1, column 7 is dark: it lies between dark dots on the border.\n",
-      stderr: warning_for("Beginner with border tip · 8 × 8 · No. 3"),
+      stderr: warning_line("Beginner with border tip · 8 × 8 · No. 3"),
     }
   })
 }
 
 test "one missing dot is enough for a warning, and a solved grid gets it too" with scenarios {
   step = "1. Row 4, column 4 is light: dark would make a solid block.\n"
-  warning = warning_for("Beginner · 5 × 5 · No. 7")
+  warning = warning_line("Beginner · 5 × 5 · No. 7")
   with_tool(() => {
     expect run_hint("--width 5 --seed 7", "o....\n...o.\n..o##\noo..#\n#....\n")
       == CommandResult { stdout: step }
@@ -333,7 +333,7 @@ test "every hint from a grid that lacks a dot names its sheet, and is otherwise 
 
   tip = if explains_border { " --explain-border" } else { "" }
   options = "--width 5 --height 6 --level {level.name} --seed {seed}{tip}"
-  warning = if erasures.is_empty() { "" } else { warning_for(texts_in(sheet.draw(made))[1]) }
+  warning = if erasures.is_empty() { "" } else { warning_line(texts_in(sheet.draw(made))[1]) }
   with_tool(() => {
     quiet = run_hint(options, to_text(whole))
     expect quiet.exit_code == 0 and quiet.stderr == ""
