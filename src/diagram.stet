@@ -3,8 +3,8 @@ import markup
 import ./board { Clay }
 import ./page { Frame }
 import ./puzzle { Puzzle }
-import ./solver { Technique }
 import ./step { Step }
+import ./technique { Technique }
 
 // The grid is wider than the sheet's, so that three digits and a mark fit in the smallest cell.
 const max_grid_side = page.width - 2 * page.margin

@@ -9,7 +9,8 @@ import ./marble
 import ./meaning { is_answer }
 import ./recipe { Recipe }
 import ./rules { follows_rules }
-import ./solver { Technique, max_consequences, solve }
+import ./solver { solve }
+import ./technique { Technique, max_consequences }
 import ./tips
 
 pub type Puzzle {

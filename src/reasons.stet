@@ -6,8 +6,8 @@ import ./flood { reach }
 import ./grid { Cell }
 import ./meaning { can_travel, is_answer }
 import ./recipe { Recipe }
-import ./solver { Technique }
 import ./step { Step }
+import ./technique { Technique, max_consequences }
 
 // "Light cannot reach it", which needs some light dot.
 spec fn is_out_of_reach(board: Board, cell: Cell, clay: Clay) -> Bool {
@@ -108,7 +108,7 @@ fn check_step(board: Board, step: Step) -> Bool {
     :pocket => step.trial is none and check_pocket(board, cell, clay.other())
     :bottleneck => step.trial is none and check_bottleneck(board, cell, clay)
     :what_if => step.trial is some(trial)
-      and trial.forced.size <= solver.max_consequences
+      and trial.forced.size <= max_consequences
       and check_trial(with_dot(board, cell, clay.other()), trial.forced, trial.clash)
   }
 }

@@ -1,7 +1,7 @@
 // What the editor asks for, and the reasoning that it allows.
 import random { Rng }
 import ./grid { Shape }
-import ./solver { Technique }
+import ./technique { Technique }
 
 pub table Level | title: Str {
   beginner      | "Beginner"

@@ -3,19 +3,7 @@ import ./board { Board, Clay, holds, is_empty_cell }
 import ./deduction { Clash, Deduction }
 import ./escape
 import ./grid { Cell }
-
-pub type Technique =
-  | block         // Three cells of a block are alike, so the fourth differs.
-  | checkerboard  // The fourth cell of a block can't complete a checkerboard.
-  | last_exit     // A piece has one empty neighbor, and has to grow into it.
-  | border        // Each clay takes one unbroken stretch of the border, if any.
-  | pocket        // One clay can't reach a cell, so it's the other.
-  | bottleneck    // Every route between two pieces of a clay goes through one cell.
-  | what_if       // One clay in a cell would soon force another cell to be both.
-
-// A what-if has to fit in a reader's head, so it's short and uses only the plainer techniques.
-pub const max_consequences = 4
-pub const what_if_techniques: List<Technique> = [:block, :checkerboard, :last_exit, :border]
+import ./technique { Technique, max_consequences, what_if_techniques }
 
 // Returns deductions that fill the board, or none if the techniques don't get that far. It always
 // uses the first technique that finds something, so list the easiest first.

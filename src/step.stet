@@ -2,7 +2,7 @@
 import ./board { Clay }
 import ./deduction { Clash }
 import ./grid { Cell }
-import ./solver { Technique }
+import ./technique { Technique }
 
 // Only a what-if has a `trial`.
 pub data Step { cell: Cell, clay: Clay, reason: Technique, trial: Trial? = none }

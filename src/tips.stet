@@ -2,7 +2,7 @@
 import ./page
 import ./puzzle { Puzzle }
 import ./recipe { Recipe }
-import ./solver { Technique }
+import ./technique { Technique }
 
 // The solver fills in each example, so that a picture can't disagree with its technique.
 pub table Tip  | technique: Technique | title: Str          | example: Str          | words: Str {

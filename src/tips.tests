@@ -1,5 +1,6 @@
 import ./board { from_text }
 import ./grid { Shape }
+import ./solver
 
 test "a beginner's sheet explains just the techniques that its puzzle may need" {
   shape = Shape { width: 8, height: 8 }

@@ -7,8 +7,9 @@
 import ./board { Board, Clay, holds, is_checkerboard, is_empty_cell, is_solid, with_dot }
 import ./deduction { Clash, Deduction }
 import ./flood { reach }
-import ./solver { max_consequences, what_if_techniques }
+import ./solver
 import ./step { Step, Trial }
+import ./technique { max_consequences, what_if_techniques }
 
 // `deductions` lead from the puzzle's dots to its answer.
 pub fn find(filled: Board, deductions: [Deduction]) -> Step? {
