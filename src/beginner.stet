@@ -59,7 +59,7 @@ pub spec fn tells(tip: Tip, board: Board, cell: Cell, clay: Clay) -> Bool {
   is_empty_cell(board, cell) and match tip {
     :block => is_in_block(board, cell, clay.other(), clay.other())
     :checkerboard => is_in_block(board, cell, clay.other(), clay)
-    :escape => is_last_exit(board, cell, clay)
+    :last_exit => is_last_exit(board, cell, clay)
     :border => is_on_stretch(board, cell, clay)
   }
 }
@@ -92,7 +92,7 @@ pub fn applies(tip: Tip, board: Board, cell: Cell, clay: Clay) -> Bool {
   match tip {
     :block => completes_block(board, cell, clay.other(), clay.other())
     :checkerboard => completes_block(board, cell, clay.other(), clay)
-    :escape => cell.neighbors().any(start => must_leave_by(board, clay, start, cell))
+    :last_exit => cell.neighbors().any(start => must_leave_by(board, clay, start, cell))
     :border => joins_border_dots(board, cell, clay)
   }
 }
@@ -151,7 +151,7 @@ pub proof fn never_misleads(tip: Tip, board: Board, cell: Cell, clay: Clay, answ
     } by {
       no_bad_block(board, answer, cell, far, clay.other(), beside)
     }
-    :escape => prove every start: Cell, elsewhere: Cell, route: Route {
+    :last_exit => prove every start: Cell, elsewhere: Cell, route: Route {
       if holds(board, start, clay)
           and has_no_other_exit(board, clay, start, cell)
           and leads(answer, clay, route, start, elsewhere) {

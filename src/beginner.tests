@@ -13,8 +13,8 @@ test tips_for {
   "## #.", 2, 1, :light               => []
   ".... .#o. .o.. ....", 2, 2, :light => [:checkerboard]
   ".... .#o. .o.. ....", 2, 2, :dark  => []
-  "#.. o.. ..#", 1, 0, :dark          => [:escape, :border]
-  "##o. #... o... ...#", 1, 1, :dark  => [:escape]
+  "#.. o.. ..#", 1, 0, :dark          => [:last_exit, :border]
+  "##o. #... o... ...#", 1, 1, :dark  => [:last_exit]
   "#.. o.. ...", 1, 0, :dark          => []  // There's no more dark to join.
   "#.. ... ..#", 1, 0, :dark          => []  // The piece has two exits.
   "..#. #... .... .o..", 0, 0, :dark  => [:border]
@@ -29,7 +29,7 @@ test "no tip explains a pocket or a bottleneck, though both are sound" {
   )
   steps = [Deduction { cell, clay: :dark, clash: :cut_off(from, to) }]
   after = deduction.replay(from_text(picture), steps) else panic("it isn't sound")
-  expect not can_follow([:block, :checkerboard, :escape], from_text(picture), steps, after)
+  expect not can_follow([:block, :checkerboard, :last_exit], from_text(picture), steps, after)
 }
 
 test "each step has to follow from a known tip in its turn, and the last has to end at the answer" {

@@ -8,6 +8,7 @@ import ./meaning { can_travel, is_answer }
 import ./recipe { Recipe }
 import ./step { Step }
 import ./technique { Technique, max_consequences }
+import ./tips { tip_for }
 
 // "Light cannot reach it", which needs some light dot.
 spec fn is_out_of_reach(board: Board, cell: Cell, clay: Clay) -> Bool {
@@ -25,13 +26,14 @@ spec fn is_on_every_route(board: Board, cell: Cell, clay: Clay) -> Bool {
   }
 }
 
-// "The first four mean what the sheet's tips say."
+// The first four reasons mean what the sheet's tips say. This pairs them with their tips by itself,
+// so that a slip in the table of tips fails the proof.
 spec fn follows_by_tip(board: Board, step: Step) -> Bool {
   opaque
   step.trial is none and match step.reason {
     :block => tells(:block, board, step.cell, step.clay)
     :checkerboard => tells(:checkerboard, board, step.cell, step.clay)
-    :last_exit => tells(:escape, board, step.cell, step.clay)
+    :last_exit => tells(:last_exit, board, step.cell, step.clay)
     :border => tells(:border, board, step.cell, step.clay)
     :pocket | :bottleneck | :what_if => false
   }
@@ -116,13 +118,9 @@ fn check_step(board: Board, step: Step) -> Bool {
 fn check_tip(board: Board, step: Step) -> Bool {
   claim if result { follows_by_tip(board, step) }
 
-  step.trial is none and match step.reason {
-    :block => applies(:block, board, step.cell, step.clay)
-    :checkerboard => applies(:checkerboard, board, step.cell, step.clay)
-    :last_exit => applies(:escape, board, step.cell, step.clay)
-    :border => applies(:border, board, step.cell, step.clay)
-    :pocket | :bottleneck | :what_if => false
-  }
+  step.trial is none
+    and tip_for(step.reason) is some(tip)
+    and applies(tip, board, step.cell, step.clay)
 }
 
 fn check_pocket(board: Board, cell: Cell, clay: Clay) -> Bool {
@@ -198,12 +196,8 @@ proof fn tip_is_right(board: Board, step: Step, answer: Board) {
   require follows_by_tip(board, step), is_answer(answer, board)
   claim holds(answer, step.cell, step.clay)
 
-  match step.reason {
-    :block => beginner.never_misleads(:block, board, step.cell, step.clay, answer)
-    :checkerboard => beginner.never_misleads(:checkerboard, board, step.cell, step.clay, answer)
-    :last_exit => beginner.never_misleads(:escape, board, step.cell, step.clay, answer)
-    :border => beginner.never_misleads(:border, board, step.cell, step.clay, answer)
-    :pocket | :bottleneck | :what_if => {}
+  if tip_for(step.reason) is some(tip) {
+    beginner.never_misleads(tip, board, step.cell, step.clay, answer)
   }
 }
 

@@ -1,7 +1,7 @@
 // Solves a puzzle as a person would, by named techniques, and never by guessing.
 import ./board { Board, Clay, holds, is_empty_cell }
 import ./deduction { Clash, Deduction }
-import ./escape
+import ./connectivity
 import ./grid { Cell }
 import ./technique { Technique, max_consequences, what_if_techniques }
 
@@ -41,10 +41,10 @@ pub fn find(filled: Board, technique: Technique) -> List<Deduction> {
   match technique {
     :block => find_in_blocks(filled).filter(found => found.clash is :solid_block(_))
     :checkerboard => find_in_blocks(filled).filter(found => found.clash is :checkerboard(_))
-    :last_exit => escape.find_last_exits(filled)
+    :last_exit => connectivity.find_last_exits(filled)
     :border => find_on_border(filled)
-    :pocket => escape.find_pockets(filled)
-    :bottleneck => escape.find_bottlenecks(filled)
+    :pocket => connectivity.find_pockets(filled)
+    :bottleneck => connectivity.find_bottlenecks(filled)
     :what_if => find_what_ifs(filled)
   }
 }

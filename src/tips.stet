@@ -8,8 +8,13 @@ import ./technique { Technique }
 pub table Tip  | technique: Technique | title: Str          | example: Str          | words: Str {
   block        | :block               | "No solid blocks"   | "## #."               | block_words
   checkerboard | :checkerboard        | "No checkerboards"  | "#o o."               | checkerboard_words
-  escape       | :last_exit           | "Escape routes"     | "#.. o.. ..#"         | escape_words
+  last_exit    | :last_exit           | "Escape routes"     | "#.. o.. ..#"         | last_exit_words
   border       | :border              | "Around the border" | "..#. .... #... ...o" | border_words
+}
+
+// The tip that explains a technique, if any does.
+pub fn tip_for(technique: Technique) -> Tip? {
+  Tip.all.first_where(tip => tip.technique == technique)
 }
 
 // The lines are short enough for DejaVu Serif, which a machine without the page's fonts may use.
@@ -26,7 +31,7 @@ const checkerboard_words = """
   other pair apart.
   """
 
-const escape_words = """
+const last_exit_words = """
   If a piece has just one empty
   cell beside it, and more of its
   color lies elsewhere, it must

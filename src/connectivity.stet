@@ -1,4 +1,5 @@
-// Reasons about escape routes: the ways in which a clay's pieces can still be joined.
+// The solver's techniques that ask how a clay's pieces can still be joined: last exits, pockets and
+// bottlenecks.
 import ./board { Board, Clay, holds, is_empty_cell, is_open_to }
 import ./flood { reach }
 import ./deduction { Deduction }
