@@ -85,7 +85,7 @@ puzzle's dots, the hint comes with this line on standard error:
 src/marble.stet kneads two combs into a winding answer, and src/puzzle.stet erases its cells for as
 long as src/solver.stet can restore them. The solver isn't trusted: src/deduction.stet replays each
 of its deductions, and src/beginner.stet checks a beginner's against the sheet's tips. For the
-proofs, src/meaning.stet says what the rules mean, and src/beginner.stet what the tips do.
+proofs, src/meaning.stet says what the rules mean, and src/tip_check.stet what the tips do.
 
 src/walkthrough.stet puts the solver's findings in a reader's order, and src/what_if.stet fits the
 puzzle's what-ifs to whatever is filled in so far. Those aren't trusted either: src/reasons.stet
@@ -116,7 +116,7 @@ The steps are checked too, before any is saved or printed. For any that pass:
 **Proved:**
 - If a reader's grid has no mistake so far, following a tip or a step never puts a wrong dot in it.
   That includes the checkerboard and border arguments. It's proved of the tips and reasons as
-  src/beginner.stet and src/reasons.stet define them, and only reading shows that their English says
+  src/tip_check.stet and src/reasons.stet define them, and only reading shows that their English says
   the same.
 - A hint's steps are worked out from a grid that has the printed dots and no mistake. That it's the
   reader's grid, and that the hint prints the right steps, mistakes or `Solved.`, is only tested.

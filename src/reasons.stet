@@ -1,5 +1,4 @@
 // What a step's reason means, and the check that each step follows for the reason that it gives.
-import ./beginner { applies, tells }
 import ./board { Board, Clay, holds, is_empty_cell, with_dot }
 import ./deduction { Clash, has_clash, shows }
 import ./flood { reach }
@@ -8,6 +7,7 @@ import ./meaning { can_travel, is_answer }
 import ./recipe { Recipe }
 import ./step { Step }
 import ./technique { Technique, max_consequences }
+import ./tip_check { applies, tells }
 import ./tips { tip_for }
 
 // "Light cannot reach it", which needs some light dot.
@@ -197,7 +197,7 @@ proof fn tip_is_right(board: Board, step: Step, answer: Board) {
   claim holds(answer, step.cell, step.clay)
 
   if tip_for(step.reason) is some(tip) {
-    beginner.never_misleads(tip, board, step.cell, step.clay, answer)
+    tip_check.never_misleads(tip, board, step.cell, step.clay, answer)
   }
 }
 

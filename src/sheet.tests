@@ -97,7 +97,7 @@ fn tips_on(shape: Shape, level: Level, explains_border: Bool) -> List<DrawnTip> 
   svg.split_text(`<g class="tip">`).list()[1..].map(tip => read_tip(tip))
 }
 
-// src/beginner.stet says what these words mean, so change both or neither.
+// src/tip_check.stet says what these words mean, so change both or neither.
 const expected_tips: List<DrawnTip> = [
   DrawnTip {
     title: "No solid blocks",
