@@ -1,10 +1,10 @@
-// Draws the puzzle for one column of the newsletter. Lengths are in quarters of a millimeter, as on
+// Draws the sheet as one column of the newsletter. Lengths are in quarters of a millimeter, as on
 // a page, so a font size of 13 is just over 9 points.
 import markup
 import unicode/wrapping
 import ./board { Board }
+import ./drawing { Frame }
 import ./grid { Shape }
-import ./page { Frame }
 import ./puzzle { Puzzle }
 import ./recipe { Recipe }
 import ./sheet
@@ -32,7 +32,7 @@ pub fn draw(made: Puzzle) -> Text { draw_column(made.recipe, made.dots) }
 fn draw_column(recipe: Recipe, dots: Board) -> Text {
   require dots.shape.width <= max_cells_across
 
-  caption = [wrap_caption(page.caption(recipe))]
+  caption = [wrap_caption(recipe.caption())]
   words = sheet.rules.lines().map(rule => wrap(rule))
     + tips.shown_in_column(recipe).map(tip => wrap_tip(tip))
   grid_top = title_baseline + height_of(caption) + grid_gap
@@ -40,17 +40,17 @@ fn draw_column(recipe: Recipe, dots: Board) -> Text {
   frame = largest_frame(dots.shape, grid_top, max_height - below_grid)
   contents: Html = """
     <text x="{width / 2}" y="{title_baseline}" font-size="24" text-anchor="middle">{sheet.title}</text>
-    <g id="caption" font-size="13" font-style="italic" text-anchor="middle" fill="{page.accent}">{draw_paragraphs(caption, title_baseline)}</g>
+    <g id="caption" font-size="13" font-style="italic" text-anchor="middle" fill="{drawing.accent}">{draw_paragraphs(caption, title_baseline)}</g>
     <g id="puzzle">{sheet.draw_grid(frame, dots)}</g>
     <g id="words" font-size="13" text-anchor="middle">{draw_paragraphs(words, frame.bottom())}</g>
     """
 
-  page.svg_file(sheet.title, width, frame.bottom() + below_grid, contents)
+  drawing.svg_file(sheet.title, width, frame.bottom() + below_grid, contents)
 }
 
 fn largest_frame(shape: Shape, top: Int, max_bottom: Int) -> Frame {
   room = min((width - 2 * margin) / shape.width, (max_bottom - top) / shape.height)
-  page.centered_frame(shape, room, width, top)
+  drawing.centered_frame(shape, room, width, top)
 }
 
 fn wrap(words: Str) -> Paragraph {

@@ -84,7 +84,7 @@ const expected_tip = "Around the border: Once both colors touch the border, each
 test "every column has the title, caption and rules, and just the tip that its caption names" {
   for recipe in all_recipes() {
     svg = draw_column(recipe, scattered_dots(recipe.shape))
-    caption = page.caption(recipe)
+    caption = recipe.caption()
     expect caption.contains("with border tip") == recipe.explains_border
 
     tip = if recipe.explains_border { " {expected_tip}" } else { "" }

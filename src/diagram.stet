@@ -1,7 +1,8 @@
 // Draws a worked solution: each step's color, number and reason in its cell, and a legend below.
 import markup
 import ./board { Clay }
-import ./page { Frame }
+import ./drawing { Frame }
+import ./page
 import ./puzzle { Puzzle }
 import ./step { Step }
 import ./technique { Technique }
@@ -41,7 +42,7 @@ table meaning(reason: Technique) -> Str {
 // The color that stands out against a clay.
 table ink_on(clay: Clay) -> Str {
   :dark  => "#fff"
-  :light => page.ink
+  :light => drawing.ink
 }
 
 // `steps` lead from the puzzle's dots to its answer.
@@ -58,7 +59,7 @@ pub fn draw(made: Puzzle, steps: [Step]) -> Text {
     <g id="clays" shape-rendering="crispEdges">{frame.each_dot(made.answer, (x, y, clay) => draw_cell(frame, x, y, clay))}</g>
     <g id="dots">
     <path d="{frame.inner_lines()}" stroke="#a98868"/>
-    <rect x="{frame.left}" y="{frame.top}" width="{frame.width()}" height="{frame.height()}" fill="none" stroke="{page.ink}" stroke-width="2.5"/>
+    <rect x="{frame.left}" y="{frame.top}" width="{frame.width()}" height="{frame.height()}" fill="none" stroke="{drawing.ink}" stroke-width="2.5"/>
     {frame.each_dot(made.dots, (x, y, clay) => draw_dot(frame, x, y, clay))}
     </g>
     <g id="steps" font-family="{digit_fonts}" font-size="{frame.cell_size * 7 / 16}" text-anchor="middle">{List.filled_by(steps.size, at => draw_step(frame, steps[at], at + 1))}</g>
@@ -73,13 +74,13 @@ pub fn draw(made: Puzzle, steps: [Step]) -> Text {
 fn draw_cell(frame: Frame, x: Int, y: Int, clay: Clay) -> Html {
   size = frame.cell_size
   """
-    <path d="M{x - size / 2} {y - size / 2}h{size}v{size}h{-size}z" fill="{page.fill(clay)}"/>
+    <path d="M{x - size / 2} {y - size / 2}h{size}v{size}h{-size}z" fill="{drawing.fill(clay)}"/>
     """
 }
 
 fn draw_dot(frame: Frame, x: Int, y: Int, clay: Clay) -> Html {
   """
-    <circle cx="{x}" cy="{y}" r="{frame.cell_size / 3}" fill="{page.fill(clay)}" stroke="{ink_on(clay)}" stroke-width="2"/>
+    <circle cx="{x}" cy="{y}" r="{frame.cell_size / 3}" fill="{drawing.fill(clay)}" stroke="{ink_on(clay)}" stroke-width="2"/>
     """
 }
 

@@ -1,7 +1,6 @@
 // Reads the grid of a reader who is stuck, and says what to do next.
 import ./board { Board, Clay, holds, is_empty_cell }
 import ./grid { Cell, Shape }
-import ./page
 import ./puzzle { Puzzle }
 import ./walkthrough
 import ./wording { row_and_column }
@@ -72,8 +71,7 @@ pub spec fn has_every_dot(marks: Board, dots: Board) -> Bool {
 // Only the printed dots can show that the options name some other puzzle than the reader's.
 pub fn warning_for(marks: Board, made: Puzzle) -> Text? {
   if not leaves_out_dots(marks, made.dots) { return none }
-  caption = page.caption(made.recipe)
-  "the grid leaves out printed dots, so check that the reader's sheet says {caption}"
+  "the grid leaves out printed dots, so check that the reader's sheet says {made.recipe.caption()}"
 }
 
 fn leaves_out_dots(marks: Board, dots: Board) -> Bool {

@@ -1,7 +1,8 @@
 // Draws the answer as a slab of two marbled clays.
 import markup
 import ./board { Clay }
-import ./page { Frame }
+import ./drawing { Frame }
+import ./page
 import ./puzzle { Puzzle }
 import ./seam { Curve, Point }
 
@@ -33,13 +34,13 @@ pub fn draw(made: Puzzle) -> Text {
     <clipPath id="dark-{id}"><path d="{outline}"/></clipPath>
     </defs>
     <g clip-path="url(#slab-{id})">
-    <g id="light-clay" fill="{page.fill(:light)}">{slab}</g>
+    <g id="light-clay" fill="{drawing.fill(:light)}">{slab}</g>
     {draw_streaks(frame, outline, :light)}
-    <path id="dark-clay" d="{outline}" fill="{page.fill(:dark)}"/>
+    <path id="dark-clay" d="{outline}" fill="{drawing.fill(:dark)}"/>
     <g clip-path="url(#dark-{id})">{draw_streaks(frame, outline, :dark)}</g>
     <path d="{frame.inner_lines()}" stroke="#a98868" stroke-opacity="0.4"/>
     </g>
-    <g fill="none" stroke="{page.ink}" stroke-width="2.5">{slab}</g>
+    <g fill="none" stroke="{drawing.ink}" stroke-width="2.5">{slab}</g>
     <g id="dots">{frame.each_dot(made.dots, (x, y, clay) => draw_dot(frame, x, y, clay))}</g>
     <text x="{page.width / 2}" y="{frame.bottom() + 34}" font-size="16" text-anchor="middle">The small rings mark the dots that were given.</text>
     """
@@ -59,7 +60,7 @@ fn draw_streaks(frame: Frame, outline: Str, clay: Clay) -> List<Html> {
 
 fn draw_dot(frame: Frame, x: Int, y: Int, clay: Clay) -> Html {
   """
-    <circle cx="{x}" cy="{y}" r="{frame.cell_size / 8}" fill="{page.fill(clay)}" stroke="{page.fill(clay.other())}" stroke-width="1.5"/>
+    <circle cx="{x}" cy="{y}" r="{frame.cell_size / 8}" fill="{drawing.fill(clay)}" stroke="{drawing.fill(clay.other())}" stroke-width="1.5"/>
     """
 }
 

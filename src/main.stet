@@ -4,7 +4,6 @@ import io
 import system
 import ./hint { Count, Refusal, advise, has_every_dot, read_grid, warning_for }
 import ./options { command_name, read_options }
-import ./page
 import ./puzzle
 import ./recipe { Recipe }
 import ./saving { Layout }
@@ -47,7 +46,7 @@ fn print_hint(asked: Recipe, file: Path, count: Count) -> u8 {
   // Whoever gets a hint from a grid that lacks a printed dot is told which puzzle it's for.
   claim after advise(marks, made, _) returned _ {
     has_every_dot(marks, made.dots)
-      or any io.print_error(line) returned _ { line.ends_with(page.caption(made.recipe)) }
+      or any io.print_error(line) returned _ { line.ends_with(made.recipe.caption()) }
   }
 
   advice = {

@@ -8,10 +8,10 @@ import ./diagram
 import ./grid { Shape }
 import ./helpers { between, circles_in, texts_in }
 import ./key
+import ./page_sheet
 import ./proofreader { proofread }
 import ./puzzle { Puzzle }
 import ./recipe { Level }
-import ./sheet
 import ./walkthrough { steps_from }
 import ./wording
 
@@ -26,7 +26,7 @@ test "it saves the sheet and the key of the puzzle that was asked for" with scen
   with_tool(() => {
     expect run_command("--width 6 --height 5 --level expert --explain-border --seed 7 -o may/issue")
       == CommandResult { stdout: "{stem}-puzzle.svg\n{stem}-key.svg\n" }
-    expect read_file("{stem}-puzzle.svg") == sheet.draw(made)
+    expect read_file("{stem}-puzzle.svg") == page_sheet.draw(made)
     expect read_file("{stem}-key.svg") == key.draw(made)
   })
 }
@@ -181,7 +181,7 @@ test "a file that can't be saved is reported, and leaves no sheet" with scenario
 
 test "a kill, a power loss or a failing disk never leaves a sheet without its key" with scenarios {
   made = small_puzzle()
-  (whole_sheet, whole_key) = (sheet.draw(made), key.draw(made))
+  (whole_sheet, whole_key) = (page_sheet.draw(made), key.draw(made))
   with_tool(() => {
     outcome = simulate(() => run_command(small_run))
     left = (read_file(small_key), read_file(small_sheet))
@@ -206,7 +206,7 @@ test "a disk error at the very end is reported, though both files are in place" 
     outcome = run_command("--width 5 --seed 1")
     expect outcome.exit_code == 1 and outcome.stdout == ""
     expect read_file("clays-beginner-5x5-1-key.svg") == key.draw(made)
-    expect read_file("clays-beginner-5x5-1-puzzle.svg") == sheet.draw(made)
+    expect read_file("clays-beginner-5x5-1-puzzle.svg") == page_sheet.draw(made)
   })
 }
 
@@ -333,7 +333,7 @@ test "every hint from a grid that lacks a dot names its sheet, and is otherwise 
 
   tip = if explains_border { " --explain-border" } else { "" }
   options = "--width 5 --height 6 --level {level.name} --seed {seed}{tip}"
-  warning = if erasures.is_empty() { "" } else { warning_line(texts_in(sheet.draw(made))[1]) }
+  warning = if erasures.is_empty() { "" } else { warning_line(texts_in(page_sheet.draw(made))[1]) }
   with_tool(() => {
     quiet = run_hint(options, to_text(whole))
     expect quiet.exit_code == 0 and quiet.stderr == ""
@@ -413,7 +413,7 @@ test "a run replaces a sheet that was edited by hand, and --help says so" with s
     write_file("{stem}-edited.svg", "edited by hand\n")
     paths = ["puzzle.svg", "key.svg", "steps.svg", "steps.txt"].map(end => "{stem}-{end}\n")
     expect run_command("--seed 7 --steps --out may") == CommandResult { stdout: paths.join("") }
-    expect read_file("{stem}-puzzle.svg") == sheet.draw(made)
+    expect read_file("{stem}-puzzle.svg") == page_sheet.draw(made)
     expect read_file("{stem}-edited.svg") == "edited by hand\n"
 
     help = run_command("--help").stdout.lines().join(" ")
@@ -458,8 +458,10 @@ test "a worked solution that can't be saved is reported, and leaves no sheet" wi
 test "a kill, a power loss or a failing disk never leaves a sheet without its steps"
     with scenarios {
   made = small_puzzle()
-  (layout, sheet_path, whole_sheet) =
-    each(("", small_sheet, sheet.draw(made)), (" --column", small_column, column_sheet.draw(made)))
+  (layout, sheet_path, whole_sheet) = each(
+    ("", small_sheet, page_sheet.draw(made)),
+    (" --column", small_column, column_sheet.draw(made)),
+  )
   steps = steps_from(made.dots, made)
   files: List<(Text, Text)> = [
     (small_key, key.draw(made)),

@@ -22,6 +22,12 @@ claim every one: Recipe, other: Recipe {
   if one != other { one.id() != other.id() }
 }
 
+// Tells a reader which key goes with which sheet.
+pub fn Recipe.caption(self) -> Text {
+  tip = if @explains_border { " with border tip" } else { "" }
+  "{@level.title}{tip} · {@shape.width} × {@shape.height} · No. {@seed}"
+}
+
 // The stages of learning the puzzle, each with the techniques that are new at it.
 const stages: List<List<Technique>> = [
   [:block, :checkerboard, :last_exit],

@@ -3,9 +3,9 @@ import io
 import ./column_sheet
 import ./diagram
 import ./key
+import ./page_sheet
 import ./puzzle { Puzzle }
 import ./recipe { Recipe }
-import ./sheet
 import ./walkthrough { steps_from }
 import ./wording
 
@@ -54,7 +54,7 @@ fn save_steps(made: Puzzle, folder: Path) -> List<Path> {
 fn save_sheet(made: Puzzle, folder: Path, layout: Layout) -> Path {
   claim before io.save(_, contents, _) {
     if layout == :page {
-      contents == sheet.draw(made).bytes
+      contents == page_sheet.draw(made).bytes
     } else {
       contents == column_sheet.draw(made).bytes
     }
@@ -62,7 +62,7 @@ fn save_sheet(made: Puzzle, folder: Path, layout: Layout) -> Path {
 
   path = path_for(made.recipe, folder, "{layout.ending}.svg")
   svg = match layout {
-    :page => sheet.draw(made)
+    :page => page_sheet.draw(made)
     :column => column_sheet.draw(made)
   }
 

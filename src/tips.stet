@@ -1,5 +1,4 @@
 // The techniques that a sheet can explain, and which of them it does.
-import ./page
 import ./puzzle { Puzzle }
 import ./recipe { Recipe }
 import ./technique { Technique }
@@ -62,8 +61,8 @@ pub fn shown_in_column(recipe: Recipe) -> List<Tip> {
 
 // A sheet of either kind has the border tip exactly when its caption says so.
 claim every asked: Recipe {
-  shown_for(asked).has(:border) == page.caption(asked).contains("with border tip")
-    and shown_in_column(asked).has(:border) == page.caption(asked).contains("with border tip")
+  shown_for(asked).has(:border) == asked.caption().contains("with border tip")
+    and shown_in_column(asked).has(:border) == asked.caption().contains("with border tip")
 }
 
 // If a beginner's puzzle depends on a border argument, the border is among the sheet's tips, on a

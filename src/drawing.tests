@@ -2,16 +2,16 @@ import ./column_sheet
 import ./diagram
 import ./helpers { between }
 import ./key
+import ./page_sheet
 import ./puzzle
-import ./recipe { Level }
-import ./sheet
+import ./recipe { Level, Recipe }
 import ./walkthrough { steps_from }
 
 // Every kind of picture that the program saves, with one style of quotes.
 fn pictures_of(recipe: Recipe) -> List<Text> {
   made = puzzle.make(recipe)
   steps = diagram.draw(made, steps_from(made.dots, made))
-  [sheet.draw(made), column_sheet.draw(made), key.draw(made), steps].map(svg => {
+  [page_sheet.draw(made), column_sheet.draw(made), key.draw(made), steps].map(svg => {
     svg.replace("'", `"`)
   })
 }

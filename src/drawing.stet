@@ -1,0 +1,62 @@
+// What every picture has in common: its colors, its grid and its file. Lengths are in quarters of a
+// millimeter.
+import markup
+import ./board { Board, Clay }
+import ./grid { Cell, Shape }
+
+pub const ink = "#3a2a22"
+pub const accent = "#a8482a"
+
+const max_cell_size = 64
+
+pub table fill(clay: Clay) -> Str {
+  :dark  => "#5b3424"
+  :light => "#f6ead3"
+}
+
+// Where a grid is drawn.
+pub data Frame { shape: Shape, left: Int, top: Int, cell_size: Int }
+
+// `room` is the most that a cell's side may take.
+pub fn centered_frame(shape: Shape, room: Int, paper_width: Int, top: Int) -> Frame {
+  // An even size puts the center of each cell on a whole number.
+  cell_size = min(max_cell_size, room) / 2 * 2
+  Frame { shape, left: (paper_width - shape.width * cell_size) / 2, top, cell_size }
+}
+
+pub fn Frame.width(self) -> Int { @shape.width * @cell_size }
+pub fn Frame.height(self) -> Int { @shape.height * @cell_size }
+pub fn Frame.bottom(self) -> Int { @top + @height() }
+
+pub fn Frame.center_of(self, cell: Cell) -> (Int, Int) {
+  (@left + cell.x * @cell_size + @cell_size / 2, @top + cell.y * @cell_size + @cell_size / 2)
+}
+
+// The lines between the cells, as the data of a path.
+pub fn Frame.inner_lines(self) -> Text {
+  var path = ""
+  for x in 1..@shape.width { path.add("M{@left + x * @cell_size} {@top}v{@height()}") }
+  for y in 1..@shape.height { path.add("M{@left} {@top + y * @cell_size}h{@width()}") }
+  path
+}
+
+// Draws an element for each filled cell, given its center and its clay.
+pub fn Frame.each_dot(self, dots: Board, draw: fn(Int, Int, Clay) -> Html) -> List<Html> {
+  dots.shape.cells().filter_map(cell => {
+    (x, y) = @center_of(cell)
+    draw(x, y, try dots.at(cell))
+  })
+}
+
+// The height is rounded up to a whole millimeter.
+pub fn svg_file(title: Str, paper_width: Int, height: Int, contents: Html) -> Text {
+  svg: Html = """
+    <svg xmlns="http://www.w3.org/2000/svg" width="{paper_width / 4}mm" height="{height.ceil_div(4)}mm" viewBox="0 0 {paper_width} {height.round_up(4)}" font-family="Georgia, 'Liberation Serif', serif" fill="{ink}">
+    <title>{title}</title>
+    <rect width="100%" height="100%" fill="#fff"/>
+    {contents}
+    </svg>
+    """
+
+  "{svg.xml()}\n"
+}
