@@ -1,18 +1,18 @@
-import ./helpers { all_shapes, between, circles_in, lines_for, number_in, scattered_dots, texts_in }
-import ./puzzle
+import ./helpers {
+  Side5To8, all_shapes, between, circles_in, lines_for, number_in, puzzle_of, scattered_dots,
+  texts_in,
+}
 import ./recipe { Level }
 
-type SmallSide = Int where 5 <= it <= 8
-
 test "the column shows the puzzle's dots, and no others" (
-  across: SmallSide,
-  down: SmallSide,
+  across: Side5To8,
+  down: Side5To8,
   level: Level,
   explains_border: Bool,
   seed: u32,
 ) {
   shape = Shape { width: across, height: down }
-  made = puzzle.make(Recipe { shape, level, explains_border, seed })
+  made = puzzle_of(across, down, level, seed, explains_border)
   svg = draw(made)
   grid = between(svg, `<g id="puzzle">`, "</g>")
   expect circles_in(grid, shape) == made.dots and svg.count("<circle") == grid.count("<circle")

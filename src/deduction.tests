@@ -1,6 +1,5 @@
 import ./board { from_text }
-
-fn at(x: Int, y: Int) -> Cell { Cell { x, y } }
+import ./helpers { at }
 
 fn is_believed(picture: Str, cell: Cell, clay: Clay, clash: Clash) -> Bool {
   replay(from_text(picture), [Deduction { cell, clay, clash }]) is not none

@@ -1,7 +1,6 @@
-import ./grid { Cell, Grid, Shape, Side }
-import ./helpers { between, circles_in, is_dark_color, number_in }
-import ./puzzle
-import ./recipe { Level, Recipe }
+import ./grid { Cell, Grid, Shape }
+import ./helpers { Side5To8, between, circles_in, is_dark_color, number_in, puzzle_of }
+import ./recipe { Level }
 import ./walkthrough { steps_from }
 
 // What the legend has to say of each reason.
@@ -65,28 +64,22 @@ fn expect_read_back(made: Puzzle) {
   expect legend.size == Set.of(steps.map(step => step.reason.name)).size
 }
 
-fn made_of(width: Side, height: Side, level: Level, seed: u32) -> Puzzle {
-  puzzle.make(Recipe { shape: Shape { width, height }, level, explains_border: false, seed })
-}
-
-type SmallSide = Int where 5 <= it <= 8
-
 test "it shows the dots and each step, and its legend has just the reasons used" (
-  width: SmallSide,
-  height: SmallSide,
+  width: Side5To8,
+  height: Side5To8,
   level: Level,
   seed: u32,
 ) {
-  expect_read_back(made_of(width, height, level, seed))
+  expect_read_back(puzzle_of(width, height, level, seed))
 }
 
 test "it reads back at the most lopsided sizes and the largest" {
   (width, height) = each((20, 5), (5, 20), (20, 20))
-  expect_read_back(made_of(width, height, :beginner, 1))
+  expect_read_back(puzzle_of(width, height, :beginner, 1))
 }
 
 test "it has the key's caption, and fits the paper with the tallest grid and every reason" {
-  made = made_of(5, 20, :expert, 42)
+  made = puzzle_of(5, 20, :expert, 42)
   cell = Cell { x: 0, y: 0 }
   svg = draw(made, Technique.all.map(reason => Step { cell, clay: :dark, reason }))
   expect svg.contains(">Expert · 5 × 20 · No. 42<")

@@ -1,6 +1,6 @@
 import ./column_sheet
 import ./diagram
-import ./helpers { between }
+import ./helpers { Side5To6, between }
 import ./key
 import ./page_sheet
 import ./puzzle
@@ -31,12 +31,10 @@ fn element_in(document: Str, id: Str) -> Text? {
   opening + attributes + (try contents).cut_text("</{opening.cut(' ').0}>").0
 }
 
-type SmallSide = Int where 5 <= it <= 6
-
 // Pictures in one web page share their ids and their style sheets. test/pasted.py looks at pixels.
 test "a picture refers to the same shapes, whichever picture comes before it in a web page" (
-  across: SmallSide,
-  down: SmallSide,
+  across: Side5To6,
+  down: Side5To6,
   level: Level,
   explains_border: Bool,
   seed: u32,

@@ -1,12 +1,35 @@
+// What the tests of several modules share. The slow models use none of it.
 import random
 import ./board { Board, Clay }
-import ./grid { Cell, Grid, Shape }
+import ./grid { Cell, Grid, Shape, Side }
+import ./puzzle { Puzzle }
+import ./recipe { Level, Recipe }
+
+// Ranges for a generated side. The slower a test is, the smaller its grids have to be. Those from 2
+// are for code that takes smaller grids than the command does.
+pub type Side2To5 = Int where 2 <= it <= 5
+pub type Side2To8 = Int where 2 <= it <= 8
+pub type Side5To6 = Int where 5 <= it <= 6
+pub type Side5To8 = Int where 5 <= it <= 8
+pub type Side5To9 = Int where 5 <= it <= 9
+
+pub fn at(x: Int, y: Int) -> Cell { Cell { x, y } }
+
+pub fn puzzle_of(
+  width: Side,
+  height: Side,
+  level: Level,
+  seed: u32,
+  explains_border: Bool = false,
+) -> Puzzle {
+  puzzle.make(Recipe { shape: Shape { width, height }, level, explains_border, seed })
+}
 
 // The coloring whose dark cells, in reading order, are the set bits.
 pub fn coloring_of(shape: Shape, bits: Int) -> Board {
   var coloring = Grid.filled<Clay?>(shape, :light)
-  for at, cell in shape.cells() {
-    if ((bits >> at) & 1) == 1 { coloring.set(cell, :dark) }
+  for place, cell in shape.cells() {
+    if ((bits >> place) & 1) == 1 { coloring.set(cell, :dark) }
   }
 
   coloring
@@ -26,7 +49,7 @@ pub fn scattered_dots(shape: Shape) -> Board {
 
 // Every size that the command accepts.
 pub fn all_shapes() -> List<Shape> {
-  List.filled_by(16 * 16, at => Shape { width: 5 + at % 16, height: 5 + at / 16 })
+  List.filled_by(16 * 16, n => Shape { width: 5 + n % 16, height: 5 + n / 16 })
 }
 
 // The text between the first `before` and the next `after`.

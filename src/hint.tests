@@ -1,6 +1,5 @@
 import ./board { from_text, to_text }
-import ./puzzle
-import ./recipe { Recipe }
+import ./helpers { at, puzzle_of }
 
 fn read(file: Str) -> Text {
   marks = read_grid(file, Shape { width: 3, height: 2 }) catch e { return "{e}" }
@@ -33,13 +32,8 @@ test "of all bytes, just three can stand for a cell" {
   }
 }
 
-fn small_puzzle() -> Puzzle {
-  shape = Shape { width: 5, height: 5 }
-  puzzle.make(Recipe { shape, level: :beginner, explains_border: false, seed: 7 })
-}
-
 test "one cell of the other color is named, as a mistake or as against a dot" {
-  made = small_puzzle()
+  made = puzzle_of(5, 5, :beginner, 7)
   for cell in made.answer.shape.cells() {
     var marks = copy made.answer
     marks.set(cell, if holds(marks, cell, :dark) { :light } else { :dark })
@@ -52,15 +46,12 @@ test "one cell of the other color is named, as a mistake or as against a dot" {
 }
 
 test "the first mark against a dot is refused, even after a plain mistake" {
-  expect advise(
-    from_text("....o ...#. ..#.. ..... ....."),
-    small_puzzle(),
-    1,
-  ) fails Refusal.against_dot(Cell { x: 3, y: 1 })
+  marks = from_text("....o ...#. ..#.. ..... .....")
+  expect advise(marks, puzzle_of(5, 5, :beginner, 7), 1) fails Refusal.against_dot(at(3, 1))
 }
 
 test "a grid is solved even if it leaves out the printed dots" {
-  made = small_puzzle()
+  made = puzzle_of(5, 5, :beginner, 7)
   var marks = copy made.answer
   for cell in marks.shape.cells().filter(each => made.dots.at(each) is not none) {
     marks.set(cell, none)

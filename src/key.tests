@@ -1,8 +1,6 @@
 import vectors { vec2 }
-import ./grid { Shape }
-import ./helpers { between, circles_in, is_dark_color, number_in }
-import ./puzzle
-import ./recipe { Level, Recipe }
+import ./helpers { Side5To9, between, circles_in, is_dark_color, number_in, puzzle_of }
+import ./recipe { Level }
 
 // Reads a path of Bézier curves back, as a polygon with several points on each curve.
 fn flatten(path: Str) -> List<Point> {
@@ -41,13 +39,6 @@ fn is_inside(polygon: [Point], point: Point) -> Bool {
   is_in
 }
 
-type SmallSide = Int where 5 <= it <= 9
-
-fn made_of(width: SmallSide, height: SmallSide, seed: u32) -> Puzzle {
-  shape = Shape { width, height }
-  puzzle.make(Recipe { shape, level: :beginner, explains_border: false, seed })
-}
-
 // This reads the outline alone. test/painted.py looks at what's painted over it.
 fn expect_answer_in_outline(made: Puzzle) {
   svg = draw(made)
@@ -68,22 +59,21 @@ fn expect_answer_in_outline(made: Puzzle) {
 }
 
 test "the middle of each cell, and a good way toward each side, shows the answer's clay" (
-  width: SmallSide,
-  height: SmallSide,
+  width: Side5To9,
+  height: Side5To9,
   seed: u32,
 ) {
-  expect_answer_in_outline(made_of(width, height, seed))
+  expect_answer_in_outline(puzzle_of(width, height, :beginner, seed))
 }
 
 test "the outline shows the answer on large grids, and at the other levels" {
   (level, width, height) =
     each((Level.beginner, 20, 20), (Level.intermediate, 20, 5), (Level.expert, 5, 20))
-  shape = Shape { width, height }
-  expect_answer_in_outline(puzzle.make(Recipe { shape, level, explains_border: true, seed: 1 }))
+  expect_answer_in_outline(puzzle_of(width, height, level, 1, explains_border: true))
 }
 
 test "the key marks the dots that were given, and names its puzzle" (seed: u32) {
-  made = made_of(7, 5, seed)
+  made = puzzle_of(7, 5, :beginner, seed)
   svg = draw(made)
   expect circles_in(between(svg, "<defs>", "</svg>"), made.dots.shape) == made.dots
   expect svg.contains("Beginner · 7 × 5 · No. {seed}<")

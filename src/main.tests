@@ -6,11 +6,10 @@ import ./board { from_text, to_text }
 import ./column_sheet
 import ./diagram
 import ./grid { Shape }
-import ./helpers { between, circles_in, texts_in }
+import ./helpers { between, circles_in, puzzle_of, texts_in }
 import ./key
 import ./page_sheet
 import ./proofreader { proofread }
-import ./puzzle { Puzzle }
 import ./recipe { Level }
 import ./walkthrough { steps_from }
 import ./wording
@@ -20,8 +19,7 @@ fn with_tool(scene: fn()) {
 }
 
 test "it saves the sheet and the key of the puzzle that was asked for" with scenarios {
-  shape = Shape { width: 6, height: 5 }
-  made = puzzle.make(Recipe { shape, level: :expert, explains_border: true, seed: 7 })
+  made = puzzle_of(6, 5, :expert, 7, explains_border: true)
   stem = "may/issue/clays-expert-border-6x5-7"
   with_tool(() => {
     expect run_command("--width 6 --height 5 --level expert --explain-border --seed 7 -o may/issue")
@@ -158,11 +156,6 @@ const small_sheet = "may/clays-beginner-5x5-1-puzzle.svg"
 const small_column = "may/clays-beginner-5x5-1-column.svg"
 const small_key = "may/clays-beginner-5x5-1-key.svg"
 
-fn small_puzzle() -> Puzzle {
-  shape = Shape { width: 5, height: 5 }
-  puzzle.make(Recipe { shape, level: :beginner, explains_border: false, seed: 1 })
-}
-
 test "a file that can't be saved is reported, and leaves no sheet" with scenarios {
   blocked = each(small_key, small_sheet)
   scenarios.run(
@@ -174,13 +167,13 @@ test "a file that can't be saved is reported, and leaves no sheet" with scenario
       expect refusal.exit_code == 1 and refusal.stdout == "" and refusal.stderr.contains(blocked)
       expect read_file(small_sheet) is none
       expect read_file(small_key)
-        == if blocked == small_key { none } else { key.draw(small_puzzle()) }
+        == if blocked == small_key { none } else { key.draw(puzzle_of(5, 5, :beginner, 1)) }
     },
   )
 }
 
 test "a kill, a power loss or a failing disk never leaves a sheet without its key" with scenarios {
-  made = small_puzzle()
+  made = puzzle_of(5, 5, :beginner, 1)
   (whole_sheet, whole_key) = (page_sheet.draw(made), key.draw(made))
   with_tool(() => {
     outcome = simulate(() => run_command(small_run))
@@ -199,7 +192,7 @@ test "a kill, a power loss or a failing disk never leaves a sheet without its ke
 }
 
 test "a disk error at the very end is reported, though both files are in place" with scenarios {
-  made = small_puzzle()
+  made = puzzle_of(5, 5, :beginner, 1)
   scenarios.run(main, autostart: false, () => {
     // Each file is synced, and then its folder is.
     main_host().edit_disk(disk => disk.syncs_before_failure = 3)
@@ -319,7 +312,7 @@ test "every hint from a grid that lacks a dot names its sheet, and is otherwise 
   erasures: List<u8>,
 ) with scenarios {
   set_time_limit(120s)
-  made = puzzle.make(Recipe { shape: Shape { width: 5, height: 6 }, level, explains_border, seed })
+  made = puzzle_of(5, 6, level, seed, explains_border)
   cells = made.dots.shape.cells()
   var whole = if progress == :finished { copy made.answer } else { copy made.dots }
   if progress == :one_mistake {
@@ -405,8 +398,7 @@ test "--steps saves two more files, and the same sheet and key" with scenarios {
 }
 
 test "a run replaces a sheet that was edited by hand, and --help says so" with scenarios {
-  shape = Shape { width: 8, height: 8 }
-  made = puzzle.make(Recipe { shape, level: :beginner, explains_border: false, seed: 7 })
+  made = puzzle_of(8, 8, :beginner, 7)
   stem = "may/clays-beginner-8x8-7"
   with_tool(() => {
     write_file("{stem}-puzzle.svg", "edited by hand\n")
@@ -423,8 +415,7 @@ test "a run replaces a sheet that was edited by hand, and --help says so" with s
 
 test "the worked solution is the one that hints give from an empty grid" with scenarios {
   set_time_limit(120s)
-  shape = Shape { width: 5, height: 5 }
-  made = puzzle.make(Recipe { shape, level: :expert, explains_border: false, seed: 7 })
+  made = puzzle_of(5, 5, :expert, 7)
   options = "--width 5 --level expert --seed 7"
   with_tool(() => {
     expect run_command("{options} --steps").exit_code == 0
@@ -457,7 +448,7 @@ test "a worked solution that can't be saved is reported, and leaves no sheet" wi
 
 test "a kill, a power loss or a failing disk never leaves a sheet without its steps"
     with scenarios {
-  made = small_puzzle()
+  made = puzzle_of(5, 5, :beginner, 1)
   (layout, sheet_path, whole_sheet) = each(
     ("", small_sheet, page_sheet.draw(made)),
     (" --column", small_column, column_sheet.draw(made)),

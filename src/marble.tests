@@ -1,11 +1,10 @@
 import ./board { to_text }
 import ./grid { max_side }
-
-type SmallSide = Int where 2 <= it <= 8
+import ./helpers { Side2To8 }
 
 test "a wound coloring follows the rules, and each clay has a share of the border" (
-  width: SmallSide,
-  height: SmallSide,
+  width: Side2To8,
+  height: Side2To8,
   seed: u32,
 ) {
   var rng = random.new(seed)
@@ -16,7 +15,7 @@ test "a wound coloring follows the rules, and each clay has a share of the borde
   expect border.size <= 4 * dark_count <= 3 * border.size
 }
 
-fn wound(side: SmallSide, seed: Int) -> Board {
+fn wound(side: Side2To8, seed: Int) -> Board {
   var rng = random.new(seed)
   wind(Shape { width: side, height: side }, edit rng)
 }

@@ -1,21 +1,21 @@
 import ./board { to_text }
 import ./grid { Cell, Shape }
-import ./helpers { all_shapes, between, circles_in, lines_for, number_in, scattered_dots, texts_in }
+import ./helpers {
+  Side5To8, all_shapes, between, circles_in, lines_for, number_in, puzzle_of, scattered_dots,
+  texts_in,
+}
 import ./model { colorings_that_fit }
-import ./puzzle
 import ./recipe { Level }
 
-type SmallSide = Int where 5 <= it <= 8
-
 test "the sheet shows the puzzle's dots, and no others" (
-  width: SmallSide,
-  height: SmallSide,
+  width: Side5To8,
+  height: Side5To8,
   level: Level,
   seed: u32,
 ) {
-  shape = Shape { width, height }
-  made = puzzle.make(Recipe { shape, level, explains_border: false, seed })
-  expect circles_in(between(draw(made), `<g id="puzzle">`, "</g>"), shape) == made.dots
+  made = puzzle_of(width, height, level, seed)
+  expect circles_in(between(draw(made), `<g id="puzzle">`, "</g>"), Shape { width, height })
+    == made.dots
 }
 
 test "a sheet of every size shows its dots in a ruled grid, and fits the paper" {
@@ -34,8 +34,7 @@ test "a sheet of every size shows its dots in a ruled grid, and fits the paper" 
 }
 
 test "the sheet names its puzzle and states the rules" {
-  shape = Shape { width: 6, height: 5 }
-  svg = draw(puzzle.make(Recipe { shape, level: :expert, explains_border: false, seed: 42 }))
+  svg = draw(puzzle_of(6, 5, :expert, 42))
   expect svg.contains("Expert · 6 × 5 · No. 42")
   expect texts_in(between(svg, `<g font-size="16"`, "</g>")) == [
     "Put a dark or a light dot in every empty cell.",
@@ -46,8 +45,7 @@ test "the sheet names its puzzle and states the rules" {
 }
 
 fn tip_titles(level: Level, explains_border: Bool) -> Text {
-  shape = Shape { width: 6, height: 6 }
-  svg = draw(puzzle.make(Recipe { shape, level, explains_border, seed: 1 }))
+  svg = draw(puzzle_of(6, 6, level, 1, explains_border))
   svg.split_text(`<g class="tip">`)
     .list()[1..]
     .map(tip => between(between(tip, "<text", "/text>"), ">", "<"))

@@ -1,5 +1,5 @@
-// Reads printed steps as a slow and plain reader would, and judges each by the ticket's words. It
-// shares no code with the program.
+// Reads printed steps as a slow and plain reader would, and judges each by README.md's list of
+// reasons. It shares no code with the program.
 import ./model { is_split, wipe }
 import ./reader {
   Mark, Rows, avoids_block, is_last_exit, joins_border_dots, opposite, other, picture_of,
@@ -9,7 +9,7 @@ import ./reader {
 // The picture after the last step, and the number of the last reason in the list that was needed.
 pub data Proofread { picture: Text, hardest_reason: Int }
 
-// Fails the test unless each step is the one that the ticket asks for.
+// Fails the test unless each step takes the first reason that fills a cell, at its first cell.
 pub fn proofread(picture: Str, steps: Str) -> Proofread {
   var rows = picture.words().map(row => copy row.bytes), hardest_reason = 0
   lines = steps.lines()

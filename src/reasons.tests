@@ -1,7 +1,6 @@
 import ./board { from_text }
+import ./helpers { at }
 import ./step { Trial }
-
-fn at(x: Int, y: Int) -> Cell { Cell { x, y } }
 
 // The reasons that the check accepts for putting the clay in the cell.
 fn reasons_for(picture: Str, x: Int, y: Int, clay: Clay) -> List<Technique> {

@@ -3,6 +3,7 @@ import ./board { from_text, to_text }
 import ./flood { reach }
 import ./deduction { replay }
 import ./grid { Shape }
+import ./helpers { Side2To5 }
 import ./marble
 import ./model { colorings_that_fit }
 
@@ -42,8 +43,6 @@ test "the solver gives up where its techniques end" {
   expect solve(from_text("... ... ..."), Technique.all) is none
 }
 
-type SmallSide = Int where 2 <= it <= 5
-
 // A wound coloring, with most of its cells erased at random.
 fn some_dots(shape: Shape, seed: u32) -> Board {
   var rng = random.new(seed)
@@ -56,8 +55,8 @@ fn some_dots(shape: Shape, seed: u32) -> Board {
 }
 
 test "whatever a technique finds is true of every coloring that fits" (
-  width: SmallSide,
-  height: SmallSide,
+  width: Side2To5,
+  height: Side2To5,
   seed: u32,
 ) {
   dots = some_dots(Shape { width, height }, seed)
@@ -71,8 +70,8 @@ test "whatever a technique finds is true of every coloring that fits" (
 }
 
 test "the search for bottlenecks finds each cell whose loss would split a clay" (
-  width: SmallSide,
-  height: SmallSide,
+  width: Side2To5,
+  height: Side2To5,
   seed: u32,
 ) {
   dots = some_dots(Shape { width, height }, seed)

@@ -1,17 +1,12 @@
 import random
 import ./board { from_text, to_text }
-import ./grid { Shape, Side }
+import ./helpers { Side5To8, puzzle_of }
 import ./proofreader { proofread }
-import ./puzzle
-import ./recipe { Level, Recipe }
+import ./recipe { Level }
 import ./wording
 
-fn made_of(width: Side, height: Side, level: Level, explains_border: Bool, seed: u32) -> Puzzle {
-  puzzle.make(Recipe { shape: Shape { width, height }, level, explains_border, seed })
-}
-
 test "a beginner's steps take the first reason that fills a cell, and then look afresh" {
-  made = made_of(5, 5, :beginner, false, 7)
+  made = puzzle_of(5, 5, :beginner, 7)
   expected = """
     1. Row 4, column 4 is light: dark would make a solid block.
     2. Row 2, column 3 is light: dark would make a checkerboard.
@@ -24,7 +19,7 @@ test "a beginner's steps take the first reason that fills a cell, and then look 
 }
 
 test "an intermediate puzzle's steps use all six of the plain reasons" {
-  made = made_of(5, 6, :intermediate, false, 19)
+  made = puzzle_of(5, 6, :intermediate, 19)
   expected = """
     1. Row 1, column 1 is light: dark cannot reach it.
     2. Row 2, column 2 is dark: light would make a solid block.
@@ -53,12 +48,12 @@ test "an intermediate puzzle's steps use all six of the plain reasons" {
 }
 
 test "no steps are left once the grid is full" {
-  made = made_of(5, 5, :beginner, false, 7)
+  made = puzzle_of(5, 5, :beginner, 7)
   expect steps_from(made.answer, made).is_empty()
 }
 
 test "an expert's steps fill every empty cell, and have a what-if among them" (seed: u32) {
-  made = made_of(6, 6, :expert, false, seed)
+  made = puzzle_of(6, 6, :expert, seed)
   steps = steps_from(made.dots, made)
   expect steps.size == made.deductions.size and steps.any(step => step.reason == :what_if)
 }
@@ -70,7 +65,7 @@ fn hardest_reason(start: Board, made: Puzzle) -> Int {
   read.hardest_reason
 }
 
-// How many of the ticket's seven reasons each level has.
+// How many of README.md's seven reasons each level has.
 table reason_count(level: Level, explains_border: Bool) -> Int {
   :beginner     | false => 3
   :beginner     | true  => 4
@@ -88,16 +83,14 @@ fn partly_filled(made: Puzzle, share: F64, seed: Int) -> Board {
   start
 }
 
-type SmallSide = Int where 5 <= it <= 8
-
 test "from any grid without a mistake, the right steps reach the answer within the level" (
-  width: SmallSide,
-  height: SmallSide,
+  width: Side5To8,
+  height: Side5To8,
   level: Level,
   explains_border: Bool,
   seed: u32,
 ) {
-  made = made_of(width, height, level, explains_border, seed)
+  made = puzzle_of(width, height, level, seed, explains_border)
   for share in [0.0, 0.05, 0.1, 0.3, 0.8] {
     start = partly_filled(made, share, seed)
     expect hardest_reason(start, made) <= reason_count(level, explains_border)
@@ -106,7 +99,7 @@ test "from any grid without a mistake, the right steps reach the answer within t
 
 test "no extra cell leaves an expert without a what-if" {
   set_time_limit(120s)
-  made = made_of(7, 7, :expert, false, u32(each(1..=6)))
+  made = puzzle_of(7, 7, :expert, u32(each(1..=6)))
   for cell in made.dots.shape.cells() {
     var start = copy made.dots
     start.set(cell, made.answer.at(cell))
@@ -122,6 +115,6 @@ test "the proofreader agrees at the most lopsided sizes and the largest" {
     (20, 20, Level.intermediate),
     (20, 20, Level.expert),
   )
-  made = made_of(width, height, level, false, 1)
+  made = puzzle_of(width, height, level, 1)
   expect 5 <= hardest_reason(made.dots, made) <= reason_count(level, false)
 }

@@ -1,7 +1,7 @@
 import ./board { from_text }
 import ./grid { Cell }
+import ./helpers { at }
 
-fn at(x: Int, y: Int) -> Cell { Cell { x, y } }
 fn clash_in(picture: Str) -> Clash? { find_clash(from_text(picture)) }
 
 test clash_in {

@@ -1,6 +1,5 @@
 import ./board { from_text }
-
-fn at(x: Int, y: Int) -> Cell { Cell { x, y } }
+import ./helpers { at }
 
 test "a what-if has an indented line for each forced cell, and one for the clash" {
   forced = Step { cell: at(1, 1), clay: :light, reason: :block }
