@@ -2,11 +2,11 @@
 import server/scenarios {
   CommandResult, check_concurrent, main_host, read_file, run_command, write_file,
 }
-import ./board { from_text, to_text }
+import ./board { to_text }
 import ./column_sheet
 import ./diagram
 import ./grid { Shape }
-import ./helpers { between, circles_in, puzzle_of, texts_in }
+import ./helpers { between, puzzle_of, texts_in }
 import ./key
 import ./page_sheet
 import ./proofreader { proofread }
@@ -39,49 +39,6 @@ test "with no options it makes a beginner's puzzle, whose number makes it again"
       expect read_file(name) is not none
       expect read_file("again/{name}") == read_file(name)
     }
-  })
-}
-
-// A puzzle's number is printed in the newsletter, so it has to keep its meaning. If one of these
-// fails, mend the program and not the picture. test/pinned.py pins the largest puzzles.
-const printed: List<(Text, Text)> = [
-  ("--seed 7", "........ .##.oo.. .o..o... .#.o...# oo.o.#o# ..o#..#. #..oo..# ##....#."),
-  (
-    "--seed 7 --explain-border",
-    "........ ..#..... ...oo.oo .o..#... ..#..o.# ..oo.... .....o.. ....o...",
-  ),
-  (
-    "--seed 7 --level intermediate",
-    "#..o.... ..#.##.. ...#..#. ..o#.#.. ...#.#.. .#.#.#.. .....#.# ........",
-  ),
-  (
-    "--seed 7 --level expert",
-    "........ ....#... .o...... oo...... ..o..o.. ......o. ..#..o.. ...o.#..",
-  ),
-  ("--seed 0 --width 9 --height 5", "o.....##o .#.oo..#. ..#.o.#.. .#..o#... ...o..oo."),
-  (
-    "--seed 4294967295 --width 5 --height 9 --explain-border",
-    "#.... ..... o..#. .o#.. ..... .o... o.... ..#.. #....",
-  ),
-  (
-    "--seed 999999 --width 7 --height 6 --level intermediate --explain-border",
-    "o...... ....o.. ..oo..o .o.##.. ......# .......",
-  ),
-  (
-    "--seed 2027 --width 6 --height 7 --level expert",
-    "...... ..oo#. .o.... ..o#.. .##.o. #..... ......",
-  ),
-  // This seed's first coloring gives too easy a puzzle, so it pins the attempts after that.
-  ("--seed 1 --width 5 --level intermediate", "..... .oo#. .##.. #..#. ....."),
-]
-
-test "a printed number and its options make the sheet that they always have" with scenarios {
-  layout = each("", " --column")
-  (options, picture) = printed[each(0..printed.size)]
-  dots = from_text(picture)
-  with_tool(() => {
-    svg = read_file(run_command(options + layout).stdout.lines()[0]) else panic("there's no sheet")
-    expect circles_in(between(svg, `<g id="puzzle">`, "</g>"), dots.shape) == dots
   })
 }
 

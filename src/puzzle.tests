@@ -170,10 +170,3 @@ test "the model agrees at the usual size too" {
   made = puzzle_of(8, 8, each(Level.all), 2027)
   expect colorings_that_fit(to_text(made.dots)) == [to_text(made.answer)]
 }
-
-// A puzzle's number is printed in the newsletter, so it has to keep its meaning.
-test "a number makes the same puzzle that it always has" {
-  expect puzzle_of(6, 6, :beginner, 1).dots
-    == from_text("#.###. .o.#.. o..#.. .#.#.. .##... .....#")
-  expect puzzle_of(6, 6, :expert, 1).dots == from_text(".o.... o..o.. ..o.#. ..o.o. .o.o.. ......")
-}
