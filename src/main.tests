@@ -1,20 +1,18 @@
-// These tests run the real main on a simulated machine.
 import server/scenarios {
   CommandResult, check_concurrent, main_host, read_file, run_command, write_file,
 }
-import ./board { to_text }
 import ./column_sheet
 import ./diagram
 import ./grid { Shape }
 import ./helpers { between, puzzle_of, texts_in }
 import ./key
 import ./page_sheet
-import ./proofreader { proofread }
 import ./recipe { Level }
 import ./walkthrough { steps_from }
 import ./wording
 
-fn with_tool(scene: fn()) {
+// Runs the real main on a simulated machine. Other modules' tests use this too.
+pub fn with_tool(scene: fn()) {
   scenarios.run(main, autostart: false, files: [("notes.txt", "glazes")], scene)
 }
 
@@ -164,158 +162,9 @@ test "two runs at once can share a new folder" with scenarios {
   with_tool(() => check_concurrent("--width 5 --seed 1 -o new", "--width 5 --seed 2 -o new"))
 }
 
-fn run_hint(options: Str, grid: Str) -> CommandResult {
-  write_file("grid.txt", grid)
-  run_command("{options} --hint grid.txt")
-}
-
-const empty_grid = ".....\n.....\n.....\n.....\n.....\n"
-
-fn warning_line(caption: Str) -> Text {
-  "two-clays: the grid leaves out printed dots, so check that the reader's sheet says {caption}\n"
-}
-
-test "a hint gives the next step, or as many as are asked for and remain" with scenarios {
-  with_tool(() => {
-    first = "1. Row 4, column 4 is light: dark would make a solid block.\n"
-    expect run_hint("--width 5 --seed 7", empty_grid)
-      == CommandResult { stdout: first, stderr: warning_line("Beginner · 5 × 5 · No. 7") }
-    six = run_hint("--width 5 --seed 7 --count 6", empty_grid).stdout
-    expect six.starts_with(first)
-    expect six.ends_with("6. Row 5, column 3 is dark: it is the last way out for a dark piece.\n")
-
-    grid = ".o..o\no..o.\n..o..\n..o#.\n..o..\no....\n"
-    all = run_hint("--width 5 --height 6 --level intermediate --seed 19 --count 99", grid)
-    expect all.exit_code == 0 and all.stdout.lines().size == 21
-
-    bordered = "--width 6 --height 5 --explain-border --seed 2"
-    expect run_hint(bordered, "oooo..\n###...\n#oo.#.\n...#..\n..#...\n") == CommandResult {
-      stdout: "1. Row 4, column 1 is dark: it lies between dark dots on the border.\n",
-    }
-
-    expect read_file("clays-beginner-5x5-7-key.svg") is none
-  })
-}
-
-test "a hint spells out a what-if, which counts as one step" with scenarios {
-  cut_off = """
-    1. Row 2, column 3 is dark: suppose it were light.
-        Then row 3, column 3 is dark: light would make a solid block.
-        Then row 3, column 4 is light: dark would make a solid block.
-        But now the dark dot at row 3, column 3 is cut off from the dark dot at row 1, column 1.
-    2. Row 2, column 4 is light: dark would make a solid block.
-    """
-  crossing = "1. Row 6, column 4 is dark: suppose it were light.\n"
-    + "    Then row 6, column 3 is dark: light would make a solid block.\n"
-    + "    But now the colors take turns around the border: light dot at row 6, column 4; dark dot "
-    + "at row 6, column 3; light dot at row 6, column 2; dark dot at row 2, column 1.\n"
-  with_tool(() => {
-    small = "####.\n#o...\n#o...\n#o##o\n#oooo\n"
-    expect run_hint("--width 5 --level expert --seed 7 --count 2", small)
-      == CommandResult { stdout: "{cut_off}\n" }
-    larger = "......\n#..#..\n...#..\n.#o#..\n..oo..\n.o....\n"
-    expect run_hint("--width 6 --level expert --seed 5", larger)
-      == CommandResult { stdout: crossing }
-  })
-}
-
-test "a hint names every mistake and nothing else, or says that the grid is solved" with scenarios {
-  with_tool(() => {
-    expect run_hint("--width 5 --seed 7 --count 3", "o#..o\n.o.o.\n..o##\noo..#\n#...#\n")
-      == CommandResult { stdout: "Row 1, column 5 is wrong.\nRow 2, column 2 is wrong.\n" }
-    full = "\r\no # # # #\r\no # o o #\r\no # o # #\r\no o o o #\r\n# # # # #\r\n\r\n"
-    expect run_hint("--width 5 --seed 7", full) == CommandResult { stdout: "Solved.\n" }
-  })
-}
-
-test "a grid without its dots could be another puzzle's, so the hint names its own" with scenarios {
-  // These five cells are right for the puzzle with the border tip.
-  grid = "........\n..o.....\n..o.....\n.#......\n........\no.......\no.......\n........\n"
-  with_tool(() => {
-    expect run_hint("--seed 3", grid) == CommandResult {
-      stdout: "Row 3, column 3 is wrong.\nRow 4, column 2 is wrong.\n",
-      stderr: warning_line("Beginner · 8 × 8 · No. 3"),
-    }
-
-    expect run_hint("--seed 3 --explain-border --count 2", grid) == CommandResult {
-      stdout: "1. Row 5, column 1 is light: it is the last way out for a light piece.\n"
-        + "2. Row 1, column 7 is dark: it lies between dark dots on the border.\n",
-      stderr: warning_line("Beginner with border tip · 8 × 8 · No. 3"),
-    }
-  })
-}
-
-test "one missing dot is enough for a warning, and a solved grid gets it too" with scenarios {
-  step = "1. Row 4, column 4 is light: dark would make a solid block.\n"
-  warning = warning_line("Beginner · 5 × 5 · No. 7")
-  with_tool(() => {
-    expect run_hint("--width 5 --seed 7", "o....\n...o.\n..o##\noo..#\n#....\n")
-      == CommandResult { stdout: step }
-    expect run_hint("--width 5 --seed 7", "o....\n...o.\n..o##\noo..#\n.....\n")
-      == CommandResult { stdout: step, stderr: warning }
-    expect run_hint("--width 5 --seed 7", ".####\no#o.#\no#...\n..oo.\n.####\n")
-      == CommandResult { stdout: "Solved.\n", stderr: warning }
-  })
-}
-
-// What a reader has done with the cells that have no printed dot.
-type Progress = nothing | one_mistake | finished
-
-test "every hint from a grid that lacks a dot names its sheet, and is otherwise the same" (
-  level: Level,
-  explains_border: Bool,
-  seed: u32,
-  progress: Progress,
-  erasures: List<u8>,
-) with scenarios {
-  set_time_limit(120s)
-  made = puzzle_of(5, 6, level, seed, explains_border)
-  cells = made.dots.shape.cells()
-  var whole = if progress == :finished { copy made.answer } else { copy made.dots }
-  if progress == :one_mistake {
-    cell = cells.filter(each => made.dots.at(each) is none)[0]
-    whole.set(cell, made.answer.at(cell).map(clay => clay.other()))
-  }
-
-  var partial = copy whole
-  dotted = cells.filter(each => made.dots.at(each) is not none)
-  for at in erasures { partial.set(dotted[at % dotted.size], none) }
-
-  tip = if explains_border { " --explain-border" } else { "" }
-  options = "--width 5 --height 6 --level {level.name} --seed {seed}{tip}"
-  warning = if erasures.is_empty() { "" } else { warning_line(texts_in(page_sheet.draw(made))[1]) }
-  with_tool(() => {
-    quiet = run_hint(options, to_text(whole))
-    expect quiet.exit_code == 0 and quiet.stderr == ""
-    expect run_hint(options, to_text(partial))
-      == CommandResult { stdout: quiet.stdout, stderr: warning }
-  })
-}
-
-test "a grid that can't be this puzzle's is refused" with scenarios {
-  (grid, message) = each(
-    (
-      "o....\n...#.\n..o##\noo..#\n#....\n",
-      "row 2, column 4 goes against a printed dot; check the number and the options",
-    ),
-    (
-      ".....\n...#.\n.....\n.....\n.....\n",
-      "row 2, column 4 goes against a printed dot; check the number and the options",
-    ),
-    (".....\n", "the grid has 1 row, but the puzzle has 5"),
-    (".....\n..x..\n.....\n.....\n.....\n", "row 2, column 3 isn't #, o or ."),
-    ("o....\n...O.\n..o##\noo..#\n#....\n", "row 2, column 4 isn't #, o or ."),
-    ("o....\n...o.\n\n..o#\noo..#\n#....\n", "row 3 has 4 cells, but the puzzle's rows have 5"),
-  )
-  with_tool(() => {
-    expect run_hint("--width 5 --seed 7", grid)
-      == CommandResult { exit_code: 2, stderr: "two-clays: {message}\n" }
-  })
-}
-
 test "options that don't go with a hint are refused" with scenarios {
   with_tool(() => {
-    write_file("grid.txt", empty_grid)
+    write_file("grid.txt", ".....\n".repeat(5))
     for (options, named) in [
       ("--hint grid.txt", "--seed"),
       ("--seed 7 --hint grid.txt --out may", "--out"),
@@ -329,13 +178,6 @@ test "options that don't go with a hint are refused" with scenarios {
       expect refusal.exit_code == 2 and refusal.stdout == ""
       expect refusal.stderr.lines()[0].contains(named)
     }
-  })
-}
-
-test "a grid that can't be read is reported" with scenarios {
-  with_tool(() => {
-    expect run_command("--seed 7 --hint lost.txt")
-      == CommandResult { exit_code: 1, stderr: "two-clays: \"lost.txt\": no such file or folder\n" }
   })
 }
 
@@ -367,25 +209,6 @@ test "a run replaces a sheet that was edited by hand, and --help says so" with s
 
     help = run_command("--help").stdout.lines().join(" ")
     expect help.contains("replaces files of the same names, so an edited copy needs another name")
-  })
-}
-
-test "the worked solution is the one that hints give from an empty grid" with scenarios {
-  set_time_limit(120s)
-  made = puzzle_of(5, 5, :expert, 7)
-  options = "--width 5 --level expert --seed 7"
-  with_tool(() => {
-    expect run_command("{options} --steps").exit_code == 0
-    picture = diagram.draw(made, steps_from(made.dots, made))
-    expect read_file("clays-expert-5x5-7-steps.svg") == picture
-    text = read_file("clays-expert-5x5-7-steps.txt") else panic("there's no text")
-    expect proofread(to_text(made.dots), text).picture == to_text(made.answer)
-
-    // A what-if counts as one step, and keeps its indented lines.
-    for count in 1..=made.deductions.size {
-      hinted = run_hint("{options} --count {count}", empty_grid).stdout
-      expect text == hinted or text.starts_with("{hinted}{count + 1}. ")
-    }
   })
 }
 
