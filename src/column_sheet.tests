@@ -1,7 +1,9 @@
+import server/scenarios { CommandResult, read_file, run_command }
 import ./helpers {
   Side5To8, all_shapes, between, circles_in, lines_for, number_in, puzzle_of, scattered_dots,
   texts_in,
 }
+import ./main { with_tool }
 import ./recipe { Level }
 
 test "the column shows the puzzle's dots, and no others" (
@@ -102,4 +104,17 @@ test caption_on {
   :intermediate, false, 4_294_967_295 => ["Intermediate · 12 × 20 · No. 4294967295"]
   :beginner, true, 7                  => ["Beginner with border tip · 12 × 20 · No. 7"]
   :beginner, true, 999_999            => ["Beginner with border tip · 12 × 20 ·", "No. 999999"]
+}
+
+test "an expert's or an intermediate column has the tip that its caption promises" with scenarios {
+  level = each(Level.expert, Level.intermediate)
+  stem = "may/clays-{level.name}-border-5x5-1000"
+  with_tool(() => {
+    options = "--column --level {level.name} --explain-border --width 5 --seed 1000 --out may"
+    expect run_command(options) == CommandResult { stdout: "{stem}-column.svg\n{stem}-key.svg\n" }
+    svg = read_file("{stem}-column.svg") else panic("there's no column")
+    words = texts_in(svg).join(" ")
+    expect words.contains("{level.title} with border tip")
+    expect words.contains("Around the border: Once both colors touch the border")
+  })
 }
