@@ -143,15 +143,15 @@ The steps are checked too, before any is saved or printed. For any that pass:
   filled grids of up to 8 × 8, and from the dots at up to 20 × 20. src/what_if.stet argues that a
   what-if is always found.
 - That the picture of the steps shows the dots, each step and the right legend. It's read back from
-  the SVG, and test/worked.py looks at the pixels of six, in Chromium and without their color.
+  the SVG, and test/steps_pixels.py looks at the pixels of six, in Chromium and without their color.
 - That each color has a quarter of the border.
 - That the page shows just the dots, and each tip's words and worked example. The tests read these
   back from the SVG at all 256 sizes.
 - That a column shows just the dots and its words, and keeps to its sizes. The tests read these back
-  at all 128 sizes and every level, and test/painted.py looks at the pixels of five.
+  at all 128 sizes and every level, and test/sheet_and_key_pixels.py looks at the pixels of five.
 - That a number gives the same puzzle and key in a column as on a page, at up to 12 × 20.
 - That the key shows the answer, with every join in sight and no stray piece, and that nothing hides
-  a dot or a tip on the sheet. test/painted.py looks at the pixels of 31 puzzles of up to 20 × 20 in
+  a dot or a tip on the sheet. test/sheet_and_key_pixels.py looks at the pixels of 31 puzzles of up to 20 × 20 in
   Chromium, and is skipped if there's no Chromium. The key's outline is read from the SVG as well.
 - That a picture looks the same when its text is pasted into a web page with the program's other
   pictures. The tests follow each reference in the SVG, and test/pasted.py compares the pixels of

@@ -39,7 +39,7 @@ fn is_inside(polygon: [Point], point: Point) -> Bool {
   is_in
 }
 
-// This reads the outline alone. test/painted.py looks at what's painted over it.
+// This reads the outline alone. test/sheet_and_key_pixels.py looks at what's painted over it.
 fn expect_answer_in_outline(made: Puzzle) {
   svg = draw(made)
   slab = between(svg, `<g id="light-clay"`, "</g>")

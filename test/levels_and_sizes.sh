@@ -1,5 +1,5 @@
 #!/bin/sh
-# Runs the built program, $PROGRAM, in an empty folder.
+# Makes every level at the extreme sizes, and checks that its files are sound and can be made again.
 set -eu
 
 # Every level can be made at the smallest size, the largest and the most lopsided.
