@@ -18,10 +18,6 @@ pub type Clash =
 // way of the `consequences` that it forces.
 pub data Deduction { cell: Cell, clay: Clay, clash: Clash, consequences: List<Deduction> = [] }
 
-spec fn has_no_answer(board: Board) -> Bool {
-  every coloring: Board { not is_answer(coloring, board) }
-}
-
 // The clash is on the board, at the cells that it names.
 pub spec fn shows(board: Board, clash: Clash) -> Bool {
   match clash {
@@ -41,6 +37,7 @@ pub spec fn shows(board: Board, clash: Clash) -> Bool {
   }
 }
 
+// No answer has a clash. Every deduction and every what-if rests on this.
 pub proof fn rules_out(board: Board, clash: Clash, coloring: Board) {
   require shows(board, clash)
   claim not is_answer(coloring, board)
@@ -67,37 +64,21 @@ pub proof fn rules_out(board: Board, clash: Clash, coloring: Board) {
 }
 
 pub fn has_clash(board: Board, clash: Clash) -> Bool {
-  claim if result { has_no_answer(board) and shows(board, clash) }
+  claim if result { shows(board, clash) }
 
   match clash {
     :solid_block(corner) => board.shape.has(corner) and is_solid(board, corner)
-    :checkerboard(corner) => has_checkerboard_at(board, corner)
+    :checkerboard(corner) => board.shape.has(corner) and is_checkerboard(board, corner)
     :cut_off(from, to) => is_cut_off(board, from, to, :dark) or is_cut_off(board, from, to, :light)
-    :crossing(first, second, third, fourth) => is_crossing(
-      board,
-      [first, second, third, fourth],
-      :dark,
-    ) or is_crossing(board, [first, second, third, fourth], :light)
+    :crossing(first, second, third, fourth) => {
+      cells = [first, second, third, fourth]
+      is_crossing(board, cells, :dark) or is_crossing(board, cells, :light)
+    }
   }
-}
-
-fn has_checkerboard_at(board: Board, corner: Cell) -> Bool {
-  claim if result { has_no_answer(board) }
-
-  if not board.shape.has(corner) or not is_checkerboard(board, corner) { return false }
-  prove every coloring: Board {
-    if is_answer(coloring, board) { false }
-  } by {
-    topology.no_checkerboard(coloring, corner)
-  }
-
-  true
 }
 
 // Are the cells on the border, in clockwise order, with `clay` at just the first and the third?
 fn is_crossing(board: Board, cells: [Cell; 4], clay: Clay) -> Bool {
-  claim if result { has_no_answer(board) }
-
   [first, second, third, fourth] = cells
   is_in_order = board.shape.is_clockwise(first, second, third)
     and board.shape.is_clockwise(third, fourth, first)
@@ -105,18 +86,11 @@ fn is_crossing(board: Board, cells: [Cell; 4], clay: Clay) -> Bool {
     and holds(board, second, clay.other())
     and holds(board, third, clay)
     and holds(board, fourth, clay.other())
-  if not (is_in_order and takes_turns) { return false }
-  prove every coloring: Board {
-    if is_answer(coloring, board) { false }
-  } by {
-    topology.no_crossing(coloring, clay, first, second, third, fourth)
-  }
-
-  true
+  is_in_order and takes_turns
 }
 
 fn is_cut_off(board: Board, from: Cell, to: Cell, clay: Clay) -> Bool {
-  claim if result { has_no_answer(board) and shows(board, :cut_off(from, to)) }
+  claim if result { shows(board, :cut_off(from, to)) }
 
   if not holds(board, from, clay) or not holds(board, to, clay) { return false }
   reached = reach(board, from, clay)
@@ -135,6 +109,12 @@ fn is_sound(board: Board, deduction: Deduction) -> Bool {
   var trial = board
   trial.set(deduction.cell, deduction.clay.other())
   outcome = replay(trial, deduction.consequences) else return false
+  prove every coloring: Board {
+    if shows(outcome, deduction.clash) { not is_answer(coloring, outcome) }
+  } by {
+    rules_out(outcome, deduction.clash, coloring)
+  }
+
   has_clash(outcome, deduction.clash)
 }
 
