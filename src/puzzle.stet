@@ -39,8 +39,9 @@ pub type Puzzle {
       and every forced in each.consequences { forced.consequences.is_empty() }
   }
 
-  // A beginner needs no what-if, in which a border argument could hide, and needs no border
-  // argument unless the recipe explains it.
+  // SPEC.md's border rule: "Beginners' puzzles never depend on a border argument unless the sheet
+  // explains it." Nor do they need a what-if, in which one could hide. src/tips.stet proves that
+  // `explains_border` puts the border tip on both a page and a column.
   claim if @recipe.level == :beginner {
     every each in @deductions {
       each.consequences.is_empty()

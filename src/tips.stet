@@ -1,5 +1,4 @@
 // The techniques that a sheet can explain, and which of them it does.
-import ./puzzle { Puzzle }
 import ./recipe { Recipe }
 import ./technique { Technique }
 
@@ -59,17 +58,10 @@ pub fn shown_in_column(recipe: Recipe) -> List<Tip> {
   if recipe.explains_border { [:border] } else { [] }
 }
 
-// A sheet of either kind has the border tip exactly when its caption says so.
+// A sheet of either kind has the border tip exactly when its recipe explains the border, which is
+// when its caption says so. With the claim on Puzzle, this is SPEC.md's border rule.
 claim every asked: Recipe {
-  shown_for(asked).has(:border) == asked.caption().contains("with border tip")
-    and shown_in_column(asked).has(:border) == asked.caption().contains("with border tip")
-}
-
-// If a beginner's puzzle depends on a border argument, the border is among the sheet's tips, on a
-// page and in a column.
-pub proof fn border_is_explained(made: Puzzle) {
-  require made.recipe.level == :beginner
-  claim if made.deductions.any(each => each.clash is :crossing(_, _, _, _)) {
-    shown_for(made.recipe).has(:border) and shown_in_column(made.recipe).has(:border)
-  }
+  shown_for(asked).has(:border) == asked.explains_border
+    and shown_in_column(asked).has(:border) == asked.explains_border
+    and asked.caption().contains("with border tip") == asked.explains_border
 }
