@@ -39,13 +39,13 @@ fn draw_column(recipe: Recipe, dots: Board) -> Text {
   below_grid = height_of(words) + margin
   frame = largest_frame(dots.shape, grid_top, max_height - below_grid)
   contents: Html = """
-    <text x="{width / 2}" y="{title_baseline}" font-size="24" text-anchor="middle">{sheet.title}</text>
+    <text x="{width / 2}" y="{title_baseline}" font-size="24" text-anchor="middle">{drawing.title}</text>
     <g id="caption" font-size="13" font-style="italic" text-anchor="middle" fill="{drawing.accent}">{draw_paragraphs(caption, title_baseline)}</g>
     <g id="puzzle">{sheet.draw_grid(frame, dots)}</g>
     <g id="words" font-size="13" text-anchor="middle">{draw_paragraphs(words, frame.bottom())}</g>
     """
 
-  drawing.svg_file(sheet.title, width, frame.bottom() + below_grid, contents)
+  drawing.svg_file(drawing.title, width, frame.bottom() + below_grid, contents)
 }
 
 fn largest_frame(shape: Shape, top: Int, max_bottom: Int) -> Frame {

@@ -2,6 +2,7 @@
 import markup
 import ./board { Clay }
 import ./drawing { Frame }
+import ./grid { Cell }
 import ./page
 import ./puzzle { Puzzle }
 import ./step { Step }
@@ -56,11 +57,11 @@ pub fn draw(made: Puzzle, steps: [Step]) -> Text {
   })
 
   body: Html = """
-    <g id="clays" shape-rendering="crispEdges">{frame.each_dot(made.answer, (x, y, clay) => draw_cell(frame, x, y, clay))}</g>
+    <g id="clays" shape-rendering="crispEdges">{drawing.each_filled(made.answer, (cell, clay) => draw_cell(frame, cell, clay))}</g>
     <g id="dots">
     <path d="{frame.inner_lines()}" stroke="#a98868"/>
-    <rect x="{frame.left}" y="{frame.top}" width="{frame.width()}" height="{frame.height()}" fill="none" stroke="{drawing.ink}" stroke-width="2.5"/>
-    {frame.each_dot(made.dots, (x, y, clay) => draw_dot(frame, x, y, clay))}
+    {frame.draw_outline()}
+    {frame.draw_dots(made.dots, radius: frame.cell_size / 3, ring_width: 2.0, ink_on)}
     </g>
     <g id="steps" font-family="{digit_fonts}" font-size="{frame.cell_size * 7 / 16}" text-anchor="middle">{List.filled_by(steps.size, at => draw_step(frame, steps[at], at + 1))}</g>
     <text x="{page.width / 2}" y="{frame.bottom() + 30}" font-size="15" text-anchor="middle">Rings are the given dots. Fill the other cells in order, each for the reason marked.</text>
@@ -68,19 +69,12 @@ pub fn draw(made: Puzzle, steps: [Step]) -> Text {
     """
 
   height = legend_top + used.size * line_height
-  page.document("Two Clays, Two Pieces: The Steps", made.recipe, height, body)
+  page.document("{drawing.title}: The Steps", made.recipe, height, body)
 }
 
-fn draw_cell(frame: Frame, x: Int, y: Int, clay: Clay) -> Html {
-  size = frame.cell_size
+fn draw_cell(frame: Frame, cell: Cell, clay: Clay) -> Html {
   """
-    <path d="M{x - size / 2} {y - size / 2}h{size}v{size}h{-size}z" fill="{drawing.fill(clay)}"/>
-    """
-}
-
-fn draw_dot(frame: Frame, x: Int, y: Int, clay: Clay) -> Html {
-  """
-    <circle cx="{x}" cy="{y}" r="{frame.cell_size / 3}" fill="{drawing.fill(clay)}" stroke="{ink_on(clay)}" stroke-width="2"/>
+    <path d="{frame.square_of(cell)}" fill="{drawing.fill(clay)}"/>
     """
 }
 

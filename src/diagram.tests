@@ -1,4 +1,4 @@
-import ./grid { Cell, Grid, Shape }
+import ./grid { Grid, Shape }
 import ./helpers { Side5To8, between, circles_in, is_dark_color, number_in, puzzle_of }
 import ./recipe { Level }
 import ./walkthrough { steps_from }

@@ -1,11 +1,14 @@
-// What every picture has in common: its colors, its grid and its file. Lengths are in quarters of a
+// What every picture has in common: its title, colors, grid and file. Lengths are in quarters of a
 // millimeter.
 import markup
 import ./board { Board, Clay }
 import ./grid { Cell, Shape }
 
+pub const title = "Two Clays, Two Pieces"
+
 pub const ink = "#3a2a22"
 pub const accent = "#a8482a"
+pub const outline_width = 2.5
 
 const max_cell_size = 64
 
@@ -40,19 +43,56 @@ pub fn Frame.inner_lines(self) -> Text {
   path
 }
 
-// Draws an element for each filled cell, given its center and its clay.
-pub fn Frame.each_dot(self, dots: Board, draw: fn(Int, Int, Clay) -> Html) -> List<Html> {
-  dots.shape.cells().filter_map(cell => {
+// A cell's square, as the data of a path.
+pub fn Frame.square_of(self, cell: Cell) -> Text {
+  size = @cell_size
+  "M{@left + cell.x * size} {@top + cell.y * size}h{size}v{size}h{-size}z"
+}
+
+// The line around the grid.
+pub fn Frame.draw_outline(self, corner_radius: Int? = none) -> Html {
+  @draw_rectangle(corner_radius, fill_color: "none", stroke: ink, stroke_width: "{outline_width}")
+}
+
+// The rectangle that the grid covers. An attribute whose value is none is left out.
+pub fn Frame.draw_rectangle(
+  self,
+  corner_radius: Int?,
+  fill_color: Str? = none,
+  stroke: Str? = none,
+  stroke_width: Str? = none,
+) -> Html {
+  """
+    <rect x="{@left}" y="{@top}" width="{@width()}" height="{@height()}" rx="{corner_radius}" fill="{fill_color}" stroke="{stroke}" stroke-width="{stroke_width}"/>
+    """
+}
+
+// Each dot is filled with its clay, and has a ring around it.
+pub fn Frame.draw_dots(
+  self,
+  dots: Board,
+  radius: Int,
+  ring_width: F64,
+  ring_color: fn(Clay) -> Str,
+) -> List<Html> {
+  each_filled(dots, (cell, clay) => {
     (x, y) = @center_of(cell)
-    draw(x, y, try dots.at(cell))
+    """
+      <circle cx="{x}" cy="{y}" r="{radius}" fill="{fill(clay)}" stroke="{ring_color(clay)}" stroke-width="{ring_width}"/>
+      """
   })
 }
 
+// Draws an element for each filled cell, in reading order.
+pub fn each_filled(board: Board, draw: fn(Cell, Clay) -> Html) -> List<Html> {
+  board.shape.cells().filter_map(cell => draw(cell, try board.at(cell)))
+}
+
 // The height is rounded up to a whole millimeter.
-pub fn svg_file(title: Str, paper_width: Int, height: Int, contents: Html) -> Text {
+pub fn svg_file(heading: Str, paper_width: Int, height: Int, contents: Html) -> Text {
   svg: Html = """
     <svg xmlns="http://www.w3.org/2000/svg" width="{paper_width / 4}mm" height="{height.ceil_div(4)}mm" viewBox="0 0 {paper_width} {height.round_up(4)}" font-family="Georgia, 'Liberation Serif', serif" fill="{ink}">
-    <title>{title}</title>
+    <title>{heading}</title>
     <rect width="100%" height="100%" fill="#fff"/>
     {contents}
     </svg>

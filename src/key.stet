@@ -25,9 +25,11 @@ pub fn draw(made: Puzzle) -> Text {
   // Pictures that are pasted into one web page share their ids, so any that's referred to has to be
   // this puzzle's own.
   id = made.recipe.id()
-  slab: Html = """
-    <rect x="{frame.left}" y="{frame.top}" width="{frame.width()}" height="{frame.height()}" rx="{frame.cell_size / 3}"/>
-    """
+  slab = frame.draw_rectangle(corner_radius: frame.cell_size / 3)
+  dots = frame.draw_dots(made.dots, radius: frame.cell_size / 8, ring_width: 1.5, clay => {
+    drawing.fill(clay.other())
+  })
+
   body: Html = """
     <defs>
     <clipPath id="slab-{id}">{slab}</clipPath>
@@ -40,12 +42,12 @@ pub fn draw(made: Puzzle) -> Text {
     <g clip-path="url(#dark-{id})">{draw_streaks(frame, outline, :dark)}</g>
     <path d="{frame.inner_lines()}" stroke="#a98868" stroke-opacity="0.4"/>
     </g>
-    <g fill="none" stroke="{drawing.ink}" stroke-width="2.5">{slab}</g>
-    <g id="dots">{frame.each_dot(made.dots, (x, y, clay) => draw_dot(frame, x, y, clay))}</g>
+    <g fill="none" stroke="{drawing.ink}" stroke-width="{drawing.outline_width}">{slab}</g>
+    <g id="dots">{dots}</g>
     <text x="{page.width / 2}" y="{frame.bottom() + 34}" font-size="16" text-anchor="middle">The small rings mark the dots that were given.</text>
     """
 
-  page.document("Two Clays, Two Pieces: The Key", made.recipe, frame.bottom() + 60, body)
+  page.document("{drawing.title}: The Key", made.recipe, frame.bottom() + 60, body)
 }
 
 fn draw_streaks(frame: Frame, outline: Str, clay: Clay) -> List<Html> {
@@ -56,12 +58,6 @@ fn draw_streaks(frame: Frame, outline: Str, clay: Clay) -> List<Html> {
       <path d="{outline}" fill="none" stroke="{color}" stroke-width="{width.to_fixed(2)}" stroke-linejoin="round"/>
       """
   })
-}
-
-fn draw_dot(frame: Frame, x: Int, y: Int, clay: Clay) -> Html {
-  """
-    <circle cx="{x}" cy="{y}" r="{frame.cell_size / 8}" fill="{drawing.fill(clay)}" stroke="{drawing.fill(clay.other())}" stroke-width="1.5"/>
-    """
 }
 
 fn path_data(frame: Frame, curves: [Curve]) -> Text {

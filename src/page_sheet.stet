@@ -29,7 +29,7 @@ fn draw_page(recipe: Recipe, dots: Board) -> Text {
     """
 
   height = rules_bottom + shown.size.ceil_div(2) * tip_height + 12
-  page.document(sheet.title, recipe, height, body)
+  page.document(drawing.title, recipe, height, body)
 }
 
 // Lays the tips out in rows of two. One that's left over is centered.
@@ -44,12 +44,10 @@ fn draw_tips(shown: [Tip], top: Int) -> List<Html> {
 // The cells that the tip fills in are shaded.
 fn draw_tip(tip: Tip, left: Int, top: Int) -> Html {
   var example = board.from_text(tip.example), shading = List<Html>()
-  size = example_side / example.shape.width
-  frame = Frame { shape: example.shape, left, top, cell_size: size }
+  frame = Frame { shape: example.shape, left, top, cell_size: example_side / example.shape.width }
   for found in solver.find(example, tip.technique) {
     example.set(found.cell, found.clay)
-    (x, y) = frame.center_of(found.cell)
-    shading.push("<path d='M{x - size / 2} {y - size / 2}h{size}v{size}h{-size}z' fill='#f0b48f'/>")
+    shading.push("<path d='{frame.square_of(found.cell)}' fill='#f0b48f'/>")
   }
 
   text_left = left + example_side + 14
