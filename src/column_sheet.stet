@@ -32,7 +32,7 @@ pub fn draw(made: Puzzle) -> Text { draw_column(made.recipe, made.dots) }
 fn draw_column(recipe: Recipe, dots: Board) -> Text {
   require dots.shape.width <= max_cells_across
 
-  caption = [wrap_caption(recipe.caption())]
+  caption = [wrap_caption(recipe)]
   words = sheet.rules.lines().map(rule => wrap(rule))
     + tips.shown_in_column(recipe).map(tip => wrap_tip(tip))
   grid_top = title_baseline + height_of(caption) + grid_gap
@@ -60,10 +60,12 @@ fn wrap(words: Str) -> Paragraph {
 // A tip's example is left out, since a column shows no dots but the puzzle's.
 fn wrap_tip(tip: Tip) -> Paragraph { wrap("{tip.title}: {tip.words.lines().join(" ")}") }
 
-// Keeps "No." with its number.
-fn wrap_caption(caption: Str) -> Paragraph {
+// A caption that's too long has the puzzle's number on a second line.
+fn wrap_caption(recipe: Recipe) -> Paragraph {
+  caption = recipe.caption()
   if caption.char_count() <= max_line_length { return [caption] }
-  wrap(caption.replace(" No.", "\nNo."))
+  (kind, number) = recipe.caption_parts()
+  [kind, number]
 }
 
 // How far the last baseline is below the top.

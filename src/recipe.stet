@@ -24,8 +24,14 @@ claim every one: Recipe, other: Recipe {
 
 // Tells a reader which key goes with which sheet.
 pub fn Recipe.caption(self) -> Text {
+  (kind, number) = @caption_parts()
+  "{kind} {number}"
+}
+
+// The caption in two parts, between which a line may break.
+pub fn Recipe.caption_parts(self) -> (Text, Text) {
   tip = if @explains_border { " with border tip" } else { "" }
-  "{@level.title}{tip} · {@shape.width} × {@shape.height} · No. {@seed}"
+  ("{@level.title}{tip} · {@shape.width} × {@shape.height} ·", "No. {@seed}")
 }
 
 // The stages of learning the puzzle, each with the techniques that are new at it.
