@@ -1,4 +1,4 @@
-import ./board { from_text }
+import ./board_text { from_text }
 import ./grid { Cell }
 
 test "no tip explains a pocket or a bottleneck, though both are sound" {

@@ -49,34 +49,3 @@ fn is_block_of(board: Board, corner: Cell, falling: Clay, rising: Clay) -> Bool 
     and holds(board, corner.moved(1, 0), rising)
     and holds(board, corner.moved(0, 1), rising)
 }
-
-// Draws the board with # for dark, o for light and . for an empty cell.
-pub fn to_text(board: Board) -> Text {
-  var text = ""
-  for cell in board.shape.cells() {
-    text.add(match board.at(cell) {
-      some(:dark) => "#"
-      some(:light) => "o"
-      none => "."
-    })
-
-    if cell.x == board.shape.width - 1 { text.add("\n") }
-  }
-
-  text
-}
-
-// Reads a picture that's written in the source, such as "#o. ..#", with a space between its rows.
-pub fn from_text(picture: Str) -> Board {
-  rows = picture.words().list()
-  var parsed = Grid.filled<Clay?>(Shape { width: rows[0].size, height: rows.size }, none)
-  for y, row in rows {
-    for x, mark in row.bytes {
-      if mark != '.' {
-        parsed.set(Cell { x, y }, if mark == '#' { :dark } else { :light })
-      }
-    }
-  }
-
-  parsed
-}

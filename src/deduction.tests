@@ -1,4 +1,4 @@
-import ./board { from_text }
+import ./board_text { from_text }
 import ./helpers { at }
 
 fn is_believed(picture: Str, cell: Cell, clay: Clay, clash: Clash) -> Bool {

@@ -1,56 +1,26 @@
-// Reads the grid of a reader who is stuck, and says what to do next.
+// Tells a reader who is stuck what to do next.
 import ./board { Board, Clay, holds, is_empty_cell }
-import ./grid { Cell, Shape }
+import ./grid { Cell }
 import ./puzzle { Puzzle }
 import ./walkthrough
 import ./wording { row_and_column }
 
 pub type Count = Int where it >= 1, "must be 1 or more"
 
-pub type Refusal =
-  | other_character(Cell)
-  | wrong_height(found: Int, wanted: Int)
-  | wrong_width(y: Int, found: Int, wanted: Int)
-  | against_dot(Cell)
+// The reader's grid has the other clay where a dot is printed.
+pub data AgainstDot { cell: Cell }
 
-pub Refusal is Shown {
+pub AgainstDot is Shown {
   fn text(self) -> Text {
-    match self {
-      :other_character(cell) => "row {row_and_column(cell)} isn't #, o or ."
-      :wrong_height(found, wanted) =>
-        "the grid has {found.with_noun("row", "rows")}, but the puzzle has {wanted}"
-      :wrong_width(y, found, wanted) =>
-        "row {y + 1} has {found.with_noun("cell", "cells")}, but the puzzle's rows have {wanted}"
-      :against_dot(cell) =>
-        "row {row_and_column(cell)} goes against a printed dot; check the number and the options"
-    }
+    "row {row_and_column(@cell)} goes against a printed dot; check the number and the options"
   }
-}
-
-pub fn read_grid(file: [u8], shape: Shape) -> Board {
-  rows = file.split('\n')
-    .map(line => line.filter(byte => byte != ' ' and byte != '\r'))
-    .filter(row => not row.is_empty())
-
-  // This comes first, since a character of several bytes would make its row seem too long.
-  for y, row in rows {
-    x = row.find_where(byte => not "#o.".has(byte)) else continue
-    fail Refusal.other_character(Cell { x, y })
-  }
-
-  if rows.size != shape.height { fail Refusal.wrong_height(rows.size, shape.height) }
-  if rows.find_where(row => row.size != shape.width) is some(y) {
-    fail Refusal.wrong_width(y, rows[y].size, shape.width)
-  }
-
-  board.from_text(rows.join(" ").utf8_lossy())
 }
 
 // The reader's mistakes, or if there are none, the next steps.
 pub fn advise(marks: Board, made: Puzzle, count: Count) -> Text {
   require marks.shape == made.dots.shape
 
-  if differences(marks, made.dots).first() is some(cell) { fail Refusal.against_dot(cell) }
+  if differences(marks, made.dots).first() is some(cell) { fail AgainstDot { cell } }
 
   wrong = differences(marks, made.answer)
   if not wrong.is_empty() {

@@ -1,5 +1,5 @@
 import server/scenarios { CommandResult, read_file, run_command, write_file }
-import ./board { from_text, to_text }
+import ./board_text { from_text, to_text }
 import ./diagram
 import ./helpers { at, puzzle_of, texts_in }
 import ./main { with_tool }
@@ -7,37 +7,6 @@ import ./page_sheet
 import ./proofreader { proofread }
 import ./recipe { Level }
 import ./walkthrough { steps_from }
-
-fn read(file: Str) -> Text {
-  marks = read_grid(file, Shape { width: 3, height: 2 }) catch e { return "{e}" }
-  to_text(marks).lines().join(" ")
-}
-
-test read {
-  "#o.\n..#\n"                     => "#o. ..#"
-  "#o.\n..#"                       => "#o. ..#"
-  "\r\n # o\r . \r\n  \n\n..#\r\n" => "#o. ..#"
-  ""                               => "the grid has 0 rows, but the puzzle has 2"
-  "#o.\r..#\r"                     => "the grid has 1 row, but the puzzle has 2"
-  "#o\n..\n.#\n"                   => "the grid has 3 rows, but the puzzle has 2"
-  "#o.\n\n.#\n"                    => "row 2 has 2 cells, but the puzzle's rows have 3"
-  "#o..\n.#\n"                     => "row 1 has 4 cells, but the puzzle's rows have 3"
-  "#o.\n. O #\n"                   => "row 2, column 2 isn't #, o or ."
-  "#o.\t\n..#\n"                   => "row 1, column 4 isn't #, o or ."
-  "#o●\n..#\n"                     => "row 1, column 3 isn't #, o or ."
-}
-
-test "of all bytes, just three can stand for a cell" {
-  shape = Shape { width: 2, height: 2 }
-  for code in 0..256 {
-    file = concat(["#o\n.", [u8(code)]])
-    if "#o.".has(u8(code)) {
-      expect to_text(read_grid(file, shape)).bytes == file + ['\n']
-    } else {
-      expect read_grid(file, shape) fails _
-    }
-  }
-}
 
 test "one cell of the other color is named, as a mistake or as against a dot" {
   made = puzzle_of(5, 5, :beginner, 7)
@@ -47,14 +16,14 @@ test "one cell of the other color is named, as a mistake or as against a dot" {
     if made.dots.at(cell) is none {
       expect advise(marks, made, 1) == "Row {cell.y + 1}, column {cell.x + 1} is wrong.\n"
     } else {
-      expect advise(marks, made, 1) fails Refusal.against_dot(cell)
+      expect advise(marks, made, 1) fails AgainstDot { cell }
     }
   }
 }
 
 test "the first mark against a dot is refused, even after a plain mistake" {
   marks = from_text("....o ...#. ..#.. ..... .....")
-  expect advise(marks, puzzle_of(5, 5, :beginner, 7), 1) fails Refusal.against_dot(at(3, 1))
+  expect advise(marks, puzzle_of(5, 5, :beginner, 7), 1) fails AgainstDot { cell: at(3, 1) }
 }
 
 test "a grid is solved even if it leaves out the printed dots" {

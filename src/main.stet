@@ -2,7 +2,8 @@
 import cli
 import io
 import system
-import ./hint { Count, Refusal, advise, has_every_dot, read_grid, warning_for }
+import ./board_text { BadGrid, read_grid }
+import ./hint { AgainstDot, Count, advise, has_every_dot, warning_for }
 import ./options { command_name, read_options }
 import ./puzzle
 import ./recipe { Recipe }
@@ -57,7 +58,7 @@ fn print_hint(asked: Recipe, file: Path, count: Count) -> u8 {
     text
   } catch e {
     return match e {
-      Refusal(refusal) => report(2, system.unquoted_line("{refusal}"))
+      BadGrid(_) | AgainstDot(_) => report(2, system.unquoted_line("{e}"))
       else => report(1, "{e}")
     }
   }

@@ -1,4 +1,4 @@
-import ./board { to_text }
+import ./board_text { to_text }
 import ./grid { max_side }
 import ./helpers { Side2To8 }
 

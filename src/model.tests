@@ -1,7 +1,7 @@
 // A slow and plain model, written from the spec's words. It works on pictures, and shares no code
 // with the program. It knows nothing of checkerboards or of the border.
 
-// Every coloring that fits the dots, which are lines of #, o and . as `board.to_text` draws them.
+// Every coloring that fits the dots, which are lines of #, o and . as `to_text` draws them.
 pub fn colorings_that_fit(dots: Str) -> List<Text> {
   var rows = dots.words().map(row => copy row.bytes), found = List<Text>()
   search(edit rows, edit found)

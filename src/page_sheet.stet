@@ -1,6 +1,7 @@
 // Draws the sheet as a full page: the dots, the rules and any tips.
 import markup
 import ./board { Board }
+import ./board_text
 import ./drawing { Frame }
 import ./page
 import ./puzzle { Puzzle }
@@ -43,7 +44,7 @@ fn draw_tips(shown: [Tip], top: Int) -> List<Html> {
 
 // The cells that the tip fills in are shaded.
 fn draw_tip(tip: Tip, left: Int, top: Int) -> Html {
-  var example = board.from_text(tip.example), shading = List<Html>()
+  var example = board_text.from_text(tip.example), shading = List<Html>()
   frame = Frame { shape: example.shape, left, top, cell_size: example_side / example.shape.width }
   for found in solver.find(example, tip.technique) {
     example.set(found.cell, found.clay)

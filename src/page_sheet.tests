@@ -1,4 +1,4 @@
-import ./board { to_text }
+import ./board_text { to_text }
 import ./grid { Cell, Shape }
 import ./helpers {
   Side5To8, all_shapes, between, circles_in, lines_for, number_in, puzzle_of, scattered_dots,

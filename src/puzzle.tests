@@ -1,4 +1,5 @@
-import ./board { from_text, is_empty_cell, to_text }
+import ./board { is_empty_cell }
+import ./board_text { from_text, to_text }
 import ./grid { Cell, Shape }
 import ./helpers { Side5To6, Side5To9, puzzle_of }
 import ./model { colorings_that_fit }

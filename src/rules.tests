@@ -1,5 +1,5 @@
 import ./grid { Shape }
-import ./board { from_text }
+import ./board_text { from_text }
 import ./helpers { coloring_of }
 
 test "two interlocking pieces follow the rules, and so does a ring around an island" {

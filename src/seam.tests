@@ -1,4 +1,4 @@
-import ./board { from_text }
+import ./board_text { from_text }
 
 test "the outline of one dark cell goes clockwise around it" {
   corners = trace_corners(from_text("ooo o#o ooo")).map(corner => (corner.x, corner.y))

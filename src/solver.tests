@@ -1,5 +1,5 @@
 import random
-import ./board { from_text, to_text }
+import ./board_text { from_text, to_text }
 import ./flood { reach }
 import ./deduction { replay }
 import ./grid { Shape }

@@ -1,4 +1,4 @@
-import ./board { from_text }
+import ./board_text { from_text }
 
 // The tips that tell a reader to put the clay in the cell.
 fn tips_for(picture: Str, x: Int, y: Int, clay: Clay) -> List<Tip> {

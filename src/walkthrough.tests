@@ -1,5 +1,5 @@
 import random
-import ./board { from_text, to_text }
+import ./board_text { from_text, to_text }
 import ./helpers { Side5To8, puzzle_of }
 import ./proofreader { proofread }
 import ./recipe { Level }

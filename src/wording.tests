@@ -1,4 +1,4 @@
-import ./board { from_text }
+import ./board_text { from_text }
 import ./helpers { at }
 
 test "a what-if has an indented line for each forced cell, and one for the clash" {
