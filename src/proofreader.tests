@@ -1,4 +1,4 @@
-// Reads printed steps as a slow and plain reader would, and judges each by README.md's list of
+// Reads printed steps as a slow and plain reader would, and judges each by NOTES.md's list of
 // reasons. It shares no code with the program.
 import ./model { is_split, wipe }
 import ./reader {

@@ -65,7 +65,7 @@ fn hardest_reason(start: Board, made: Puzzle) -> Int {
   read.hardest_reason
 }
 
-// How many of README.md's seven reasons each level has.
+// How many of NOTES.md's seven reasons each level has.
 table reason_count(level: Level, explains_border: Bool) -> Int {
   :beginner     | false => 3
   :beginner     | true  => 4
