@@ -70,8 +70,8 @@ A hint gives the next step, or `--count` steps. If the grid has mistakes, it lis
 - A run that's killed may leave a hidden file whose name ends in `.saving~`, which you can delete.
 
 ## What's proved, and what's only tested
-The solver isn't trusted. Each run checks its puzzle and any steps, and never saves or prints one that
-fails. It's proved that whatever passes those checks keeps these rules:
+The solver isn't trusted. Each run checks its puzzle and any steps, and never saves or prints one
+that fails. It's proved that whatever passes those checks keeps these rules:
 - Exactly one coloring follows the rules and fits the dots, and it's the answer.
 - A beginner can finish by the tips chosen for the full page. If the puzzle needs a border argument,
   the border tip is chosen for both the page and the column. (This is SPEC.md's border rule, and its
